@@ -1,0 +1,107 @@
+// Works out what an address means in its protocol, or why that can't be known for sure.
+import ./paths { Flaw, StoragePath }
+import ./urls { Parts }
+
+type Family = xrootd | srm | web | dcap
+
+// The cases are named as the schemes are. The web family has the protocols that decode `%` escapes.
+pub table Protocol | family: Family | default_port: u16 {
+  root             | :xrootd        | 1094
+  roots            | :xrootd        | 1094
+  xroot            | :xrootd        | 1094
+  xroots           | :xrootd        | 1094
+  srm              | :srm           | 8443
+  gsiftp           | :web           | 2811
+  http             | :web           | 80
+  https            | :web           | 443
+  dav              | :web           | 80
+  davs             | :web           | 443
+  dcap             | :dcap          | 22125
+  gsidcap          | :dcap          | 22128
+}
+
+// A way in to a site's storage. In XRootD, root://host//a is the absolute path /a, while
+// root://host/a is relative to a folder that the server chooses, so those are two doors.
+pub data Door { protocol: Protocol, host: Text, port: u16, is_relative: Bool }
+
+pub data Location { door: Door, path: StoragePath, is_folder: Bool }
+
+// Why an address isn't interpreted.
+pub type Problem =
+  | malformed
+  | unknown_protocol
+  | fragment
+  | second_question_mark
+  | unknown_parameter(Text)
+  | unclear_escape
+  | bad_escape
+  | nested_address
+  | bad_path(Flaw)
+
+pub fn Problem.message(self) -> Text {
+  match self {
+    :malformed => "it isn't a plain protocol://host:port/path?query"
+    :unknown_protocol => "its protocol is unknown"
+    :fragment => "a # may be part of the name, or pick something inside the file"
+    :second_question_mark => "it has a second question mark"
+    :unknown_parameter(name) => "its parameter \"{name}\" may change which file is meant"
+    :unclear_escape => "in this protocol, a % may or may not be an escape"
+    :bad_escape => "a % escape is invalid, or hides a slash"
+    :nested_address => "its path holds another address"
+    :bad_path(flaw) => flaw.message
+  }
+}
+
+// Names are the same host with or without a final dot.
+pub fn host_of(parts: Parts) -> Str { parts.host.trim_suffix(".") }
+
+// `split` is what urllib.parse made of the address.
+pub fn locate(address: Str, split: Parts?, ignored_parameters: [Text]) -> Location {
+  if address.has('#') { fail Problem.fragment }
+  parts = split else fail Problem.malformed
+  if not parts.spell(address) or host_of(parts).is_empty() { fail Problem.malformed }
+
+  protocol = Protocol.from_name(parts.scheme) else fail Problem.unknown_protocol
+  written = written_path(protocol.family, parts, ignored_parameters)
+
+  // A proxy takes root://proxy//root://origin//a, whose slashes mustn't be merged.
+  if written.contains("://") { fail Problem.nested_address }
+
+  door = Door {
+    protocol,
+    host: host_of(parts),
+    port: parts.port else protocol.default_port,
+    is_relative: protocol.family == :xrootd and not written.starts_with("//"),
+  }
+
+  decoded = unescape(protocol.family, written)
+  path = StoragePath.read(decoded) catch flaw { fail Problem.bad_path(flaw) }
+  Location { door, path, is_folder: written.ends_with("/") }
+}
+
+// In SRM's long form, srm://host/srm/managerv2?SFN=/a, the path only names the web service, and the
+// file is in the query. Any other parameter has to be one that the site calls harmless.
+fn written_path(family: Family, parts: Parts, ignored_parameters: [Text]) -> Str {
+  if parts.query.is_empty() { return parts.path }
+  if parts.query.has('?') { fail Problem.second_question_mark }
+
+  var file_name: Str? = none
+  for parameter in parts.query.split('&') {
+    (name, value) = parameter.cut('=')
+    if family == :srm and name == "SFN" {
+      if file_name is not none or value is none { fail Problem.malformed }
+      file_name = value
+    } else if not ignored_parameters.any(ignored => ignored == name) {
+      fail Problem.unknown_parameter(name)
+    }
+  }
+
+  file_name else parts.path
+}
+
+fn unescape(family: Family, path: Str) -> Text {
+  if not path.has('%') { return path }
+  if family != :web { fail Problem.unclear_escape }
+  if path.lower_ascii().contains("%2f") { fail Problem.bad_escape }
+  path.percent_decode() else fail Problem.bad_escape
+}

@@ -1,0 +1,19 @@
+expect StoragePath.read("//data///run 1//a.root") == "/data/run 1/a.root"
+expect StoragePath.read("/data/") == "/data"
+expect StoragePath.read("/") == ""
+expect StoragePath.read("/data/..a/.b") == "/data/..a/.b"
+
+expect StoragePath.read("data/a") fails :not_absolute
+expect StoragePath.read("") fails :not_absolute
+expect StoragePath.read("/data/../a") fails :dot_name
+expect StoragePath.read("/data/./a") fails :dot_name
+expect StoragePath.read("/data/a\t1024") fails :unprintable
+expect StoragePath.read("/data/a ") fails :trailing_blank
+
+expect StoragePath("/data/a").is_inside("/data")
+expect StoragePath("/data").is_inside("")
+expect not StoragePath("/data2/a").is_inside("/data")
+expect not StoragePath("/data").is_inside("/data")
+
+expect StoragePath("/store/mc/a").moved("/store", "/pnfs/cms") == "/pnfs/cms/mc/a"
+expect StoragePath("/store/a").moved("/store", "") == "/a"
