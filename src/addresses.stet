@@ -37,6 +37,9 @@ pub type Problem =
   | bad_escape
   | nested_address
   | bad_path(Flaw)
+  | folder
+  | unknown_site
+  | no_rule
 
 pub fn Problem.message(self) -> Text {
   match self {
@@ -49,6 +52,9 @@ pub fn Problem.message(self) -> Text {
     :bad_escape => "a % escape is invalid, or hides a slash"
     :nested_address => "its path holds another address"
     :bad_path(flaw) => flaw.message
+    :folder => "it names a folder"
+    :unknown_site => "its site isn't in the rules"
+    :no_rule => "none of its site's rules covers it"
   }
 }
 
