@@ -1,4 +1,6 @@
 // A small grid that the tests share.
+import ./catalogs { Catalog, Row }
+import ./sites { Sites }
 
 pub const rules_json = `
   {
@@ -14,3 +16,11 @@ pub const rules_json = `
     "RAL": {"rules": [{"prefix": "gsiftp://ral.example/", "folder": "/ceph"}]}
   }
   `
+
+// Each line is a name, a site and an address, with spaces between them.
+pub fn catalog_of(lines: [Text]) -> Catalog {
+  var catalog = Catalog.new(), rows = List<Row>()
+  for index, line in lines { rows.push(Row.parse(index + 1, line.replace(" ", "\t"))) }
+  catalog.add_rows(rows, Sites.parse(rules_json))
+  catalog
+}

@@ -7,6 +7,9 @@ fn is_canonical(path: Str) -> Bool {
   (path.is_empty() or path.starts_with("/")) and not path.ends_with("/") and not path.contains("//")
 }
 
+// One stored file, however many addresses it has.
+pub data Place { site: Text, path: StoragePath }
+
 pub table Flaw   | message: Str {
   not_absolute   | "the path doesn't begin with a slash"
   dot_name       | "the path has a . or a .. in it"

@@ -1,0 +1,68 @@
+// One snapshot of the file catalog, with its addresses mapped to places.
+import ./addresses { Problem }
+import ./paths { Place }
+import ./sites { Sites }
+import ./urls { Parts, Urls }
+
+pub data Row { line_number: Int, name: Text, site: Text, address: Text }
+pub data Uninterpreted { row: Row, problem: Problem }
+
+pub data BadRow {}
+
+pub fn Row.parse(line_number: Int, line: Str) -> Row {
+  [name, site, address] = line.split('\t').list() else fail BadRow {}
+  if name.is_empty() or site.is_empty() { fail BadRow {} }
+  Row { line_number, name, site, address }
+}
+
+pub type Catalog {
+  // A place has several names if the catalog gives one stored file to several logical files.
+  pub readonly names: Map<Place, List<Text>> = Map(),
+  pub readonly uninterpreted: List<Uninterpreted> = [],
+
+  // The sites where an uninterpreted address may have its file.
+  pub readonly doubted_sites: Set<Text> = Set(),
+}
+  claim every each in @uninterpreted { @doubted_sites.has(each.row.site) }
+
+pub fn Catalog.new() -> Catalog { Catalog {} }
+
+pub fn Catalog.lists(self, name: Text, place: Place) -> Bool {
+  @names.get(place) is some(names) and names.has(name)
+}
+
+// Takes many rows at once, since each call to Python has a cost.
+pub fn Catalog.add_rows(edit self, rows: [Row], sites: Sites) {
+  splits = Urls.split(rows.map(row => row.address))
+  for index, row in rows { @add_row(row, splits[index], sites) }
+}
+
+fn Catalog.add_row(edit self, row: Row, split: Parts?, sites: Sites) {
+  path = sites.resolve(row.site, row.address, split) catch problem {
+    return @set_aside(Uninterpreted { row, problem }, sites.suspects(row.site, split))
+  }
+
+  @add_copy(row.name, Place { site: row.site, path })
+}
+
+fn Catalog.add_copy(edit self, name: Text, place: Place) {
+  // A second address for the same stored file adds nothing, and no other entry changes.
+  claim every other_name: Text, other_place: Place {
+    @lists(other_name, other_place)
+      == ((old self).lists(other_name, other_place)
+        or (other_name == name and other_place == place))
+  }
+
+  if edit @names.get(place) is some(names) {
+    names.push_unique(name)
+  } else {
+    @names[place] = [name]
+  }
+}
+
+fn Catalog.set_aside(edit self, take entry: Uninterpreted, suspects: [Text]) {
+  proved require suspects.has(entry.row.site)
+
+  @doubted_sites.extend(suspects)
+  @uninterpreted.push(entry)
+}
