@@ -1,5 +1,7 @@
 // A small grid that the tests share.
 import ./catalogs { Catalog, Row }
+import ./listings { Storage }
+import ./paths { Place, StoragePath }
 import ./sites { Sites }
 
 pub const rules_json = `
@@ -23,4 +25,14 @@ pub fn catalog_of(lines: [Text]) -> Catalog {
   for index, line in lines { rows.push(Row.parse(index + 1, line.replace(" ", "\t"))) }
   catalog.add_rows(rows, Sites.parse(rules_json))
   catalog
+}
+
+// Each file is a site and a path, with a space between them.
+pub fn storage_of(listed_sites: [Text], files: [Text]) -> Storage {
+  Storage { listed_sites: Set.of(listed_sites), files: Set.of(files.map(file => place(file))) }
+}
+
+pub fn place(file: Str) -> Place {
+  (site, some(path)) = file.cut(' ') else panic("a file needs a site and a path")
+  Place { site, path: StoragePath(path) }
 }

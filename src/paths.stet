@@ -52,3 +52,9 @@ pub fn StoragePath.moved(self, from: StoragePath, to: StoragePath) -> StoragePat
 
   StoragePath("{to}{Text(self)[Text(from).size..]}")
 }
+
+// The top folder has no parent.
+pub fn StoragePath.parent(self) -> StoragePath? {
+  at = try Text(self).find_last('/')
+  StoragePath(Text(self)[..at])
+}

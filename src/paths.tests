@@ -17,3 +17,7 @@ expect not StoragePath("/data").is_inside("/data")
 
 expect StoragePath("/store/mc/a").moved("/store", "/pnfs/cms") == "/pnfs/cms/mc/a"
 expect StoragePath("/store/a").moved("/store", "") == "/a"
+
+expect StoragePath("/data/a").parent() == StoragePath("/data")
+expect StoragePath("/data").parent() == StoragePath("")
+expect StoragePath("").parent() is none

@@ -1,0 +1,36 @@
+// What the storage listings show.
+import ./paths { Place, StoragePath }
+import ./sites { Sites }
+
+// A site may be listed and have no files. Nothing is known of a site that isn't listed.
+pub data Storage { listed_sites: Set<Text> = Set(), files: Set<Place> = Set() }
+
+pub data BadPath { message: Text }
+
+// Reads one line of a site's listing. A path that no address could lead to is refused, since a
+// listing made from the wrong folder would have every file lost, and every file an orphan.
+pub fn parse_line(line: Str, site: Str, sites: Sites) -> Place {
+  path = StoragePath.read(line) catch flaw { fail BadPath { message: flaw.message } }
+  if line.ends_with("/") { fail BadPath { message: "the path names a folder" } }
+  if not sites.can_address(site, path) {
+    fail BadPath { message: "the path isn't below any folder in the rules for {site}" }
+  }
+
+  Place { site, path }
+}
+
+// Finds a listed path that has another below it. No catalog lists a folder, so it would be called
+// an orphan, however many cataloged files it held.
+pub fn Storage.listed_folder(self) -> Place? {
+  var folders = Set<Place>()
+  for file in @files {
+    var folder = copy file
+    while folder.path.parent() is some(parent) {
+      folder.path = parent
+      if not folders.add(folder) { break }
+      if @files.has(folder) { return folder }
+    }
+  }
+
+  none
+}
