@@ -9,6 +9,7 @@ fn is_canonical(path: Str) -> Bool {
 
 // One stored file, however many addresses it has.
 pub data Place { site: Text, path: StoragePath }
+pub Place is Ordered
 
 pub table Flaw   | message: Str {
   not_absolute   | "the path doesn't begin with a slash"

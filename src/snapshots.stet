@@ -1,0 +1,111 @@
+// Compares storage with the catalogs that were taken before and after it was listed.
+import ./catalogs { Catalog }
+import ./listings { Storage }
+import ./paths { Place }
+
+pub data Snapshots { before: Catalog, storage: Storage, after: Catalog }
+
+// A logical file's copy at one place.
+pub data Replica { place: Place, name: Text }
+pub Replica is Ordered
+
+pub spec fn Snapshots.is_lost(self, replica: Replica) -> Bool {
+  @before.lists(replica.name, replica.place)
+    and @after.lists(replica.name, replica.place)
+    and @storage.listed_sites.has(replica.place.site)
+    and not @storage.files.has(replica.place)
+}
+
+pub fn Snapshots.lost(self) -> Set<Replica> {
+  claim every replica: Replica { result.has(replica) == @is_lost(replica) }
+
+  var lost = Set<Replica>()
+  for place, names in @before.names {
+    invariant every replica: Replica {
+      lost.has(replica) == (@is_lost(replica) and not _rest.has(replica.place))
+    }
+
+    if not @storage.listed_sites.has(place.site) or @storage.files.has(place) { continue }
+    spec earlier = lost
+    for index, name in names {
+      invariant every replica: Replica {
+        lost.has(replica)
+          == (earlier.has(replica)
+            or (replica.place == place and names[..index].has(replica.name) and @is_lost(replica)))
+      }
+
+      if @after.lists(name, place) { lost.add(Replica { place, name }) }
+    }
+  }
+
+  lost
+}
+
+// Returns the stored files that neither catalog is known to list.
+fn Snapshots.strays(self) -> List<Place> {
+  @storage.files.filter_map(place => if @is_cataloged(place) { none } else { some(copy place) })
+}
+
+fn Snapshots.is_cataloged(self, place: Place) -> Bool {
+  @before.names.has(place) or @after.names.has(place)
+}
+
+pub fn Snapshots.is_doubted(self, site: Text) -> Bool {
+  @before.doubted_sites.has(site) or @after.doubted_sites.has(site)
+}
+
+// Returns the files whose deletion is suggested.
+pub fn Snapshots.orphans(self) -> List<Place> {
+  claim every place: Place {
+    result.has(place)
+      == (@storage.files.has(place)
+        and not @before.names.has(place)
+        and not @after.names.has(place)
+        and not @is_doubted(place.site))
+  }
+
+  // Deleting an orphan never takes a copy from any file, even one that's only just arrived.
+  claim every place in result {
+    every name: Text {
+      not @before.lists(name, place) and not @after.lists(name, place)
+    }
+  }
+
+  // A site with an uninterpreted address gets no deletion suggestions.
+  claim every place in result {
+    (every each in @before.uninterpreted { each.row.site != place.site })
+      and (every each in @after.uninterpreted { each.row.site != place.site })
+  }
+
+  @strays().filter(place => not @is_doubted(place.site)).sorted()
+}
+
+// Returns the files that would be orphans, except that an uninterpreted address may name them.
+pub fn Snapshots.unmatched(self) -> List<Place> {
+  claim every place: Place {
+    result.has(place)
+      == (@storage.files.has(place)
+        and not @before.names.has(place)
+        and not @after.names.has(place)
+        and @is_doubted(place.site))
+  }
+
+  @strays().filter(place => @is_doubted(place.site)).sorted()
+}
+
+// A copy that's in just one catalog was changing as storage was listed, so it may or may not show.
+pub fn Snapshots.arriving(self) -> List<Replica> { only_in(@after, @before, @storage.listed_sites) }
+pub fn Snapshots.leaving(self) -> List<Replica> { only_in(@before, @after, @storage.listed_sites) }
+
+fn only_in(catalog: Catalog, other: Catalog, sites: Set<Text>) -> List<Replica> {
+  var replicas = List<Replica>()
+  for place, names in catalog.names {
+    if not sites.has(place.site) { continue }
+    for name in names {
+      if not other.lists(name, place) { replicas.push(Replica { place, name }) }
+    }
+  }
+
+  replicas.sort()
+  replicas
+}
