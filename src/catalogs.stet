@@ -31,6 +31,38 @@ pub fn Catalog.lists(self, name: Text, place: Place) -> Bool {
   @names.get(place) is some(names) and names.has(name)
 }
 
+// Returns where each of these files has its copies. A file with none has no entry.
+pub fn Catalog.places_of(self, wanted: Set<Text>) -> Map<Text, Set<Place>> {
+  claim every name: Text, place: Place {
+    holds(result, name, place) == (wanted.has(name) and @lists(name, place))
+  }
+
+  var places = Map<Text, Set<Place>>()
+  for place, names in @names {
+    invariant every name: Text, other: Place {
+      holds(places, name, other)
+        == (wanted.has(name) and @lists(name, other) and not _rest.has(other))
+    }
+
+    spec earlier = places
+    for index, name in names {
+      invariant every each: Text, other: Place {
+        holds(places, each, other)
+          == (holds(earlier, each, other)
+            or (other == place and wanted.has(each) and names[..index].has(each)))
+      }
+
+      if wanted.has(name) { places.get_or_insert(name, Set()).add(place) }
+    }
+  }
+
+  places
+}
+
+spec fn holds(places: Map<Text, Set<Place>>, name: Text, place: Place) -> Bool {
+  places.get(name) is some(set) and set.has(place)
+}
+
 // Takes many rows at once, since each call to Python has a cost.
 pub fn Catalog.add_rows(edit self, rows: [Row], sites: Sites) {
   splits = Urls.split(rows.map(row => row.address))
