@@ -1,0 +1,65 @@
+import ./grid { catalog_of, storage_of }
+
+fn snapshots_of(before: [Text], files: [Text], after: [Text]) -> Snapshots {
+  storage = storage_of(["RAL", "CERN"], files)
+  Snapshots { before: catalog_of(before), storage, after: catalog_of(after) }
+}
+
+fn findings_of(snapshots: Snapshots) -> List<Finding> {
+  var findings = List<Finding>()
+  each_finding(snapshots, finding => findings.push(finding))
+  findings
+}
+
+fn tally_of(snapshots: Snapshots) -> Tally {
+  var tally = Tally.new()
+  each_finding(snapshots, finding => tally.add(finding))
+  tally
+}
+
+fn detail_of_loss(other_rows: [Text], files: [Text]) -> Text {
+  rows = ["a RAL gsiftp://ral.example/a"] + other_rows
+  findings_of(snapshots_of(rows, files, rows))[0].detail
+}
+
+test "a loss says what's left, and says that nothing is only when that's known" {
+  expect detail_of_loss([], []) == "no surviving copy"
+  expect detail_of_loss(["a CERN x"], []) == "no copy seen; it also has an uninterpreted address"
+  expect detail_of_loss(["a DESY root://desy.example//store/a"], [])
+    == "no copy seen; 1 unchecked copy: DESY:/pnfs/a"
+
+  others: List<Text> = ["a RAL gsiftp://ral.example/b", "a CERN root://eos.example//eos/a"]
+  expect detail_of_loss(others, ["RAL /ceph/b", "CERN /eos/a"])
+    == "2 surviving copies: CERN:/eos/a, RAL:/ceph/b"
+}
+
+test "a catalog can't put control characters in the report" {
+  findings = findings_of(snapshots_of(["a\x1b CERN root://eos.example//eos/a?\r"], [], []))
+  expect findings[0].line()
+    == "uninterpreted\tCERN\troot://eos.example//eos/a?\u{fffd}\ta\u{fffd}\t"
+      + "before, line 1: it isn't a plain protocol://host:port/path?query\n"
+}
+
+test "transfers alone need no attention" {
+  snapshots = snapshots_of(
+    ["a RAL gsiftp://ral.example/a"],
+    ["RAL /ceph/b"],
+    ["b RAL gsiftp://ral.example/b"],
+  )
+  expect findings_of(snapshots).map(finding => finding.line()) == [
+    "in-transit\tRAL\t/ceph/b\tb\tarriving, in the listing\n",
+    "in-transit\tRAL\t/ceph/a\ta\tleaving, not in the listing\n",
+  ]
+
+  expect not tally_of(snapshots).needs_attention()
+}
+
+test "the summary says where deletions are withheld" {
+  snapshots = snapshots_of(["a CERN x"], ["CERN /eos/a", "RAL /ceph/a", "RAL /ceph/b"], [])
+  expect tally_of(snapshots).needs_attention()
+  expect tally_of(snapshots).summary(snapshots) == [
+    "CERN: 0 lost, 0 orphan, 1 unmatched, 1 uninterpreted, 0 in-transit; "
+      + "no deletions are suggested, since an uninterpreted address may be here",
+    "RAL: 0 lost, 2 orphan, 0 unmatched, 0 uninterpreted, 0 in-transit",
+  ]
+}
