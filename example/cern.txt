@@ -1,0 +1,2 @@
+/eos/run4.root
+/eos/scratch.tmp

@@ -1,0 +1,2 @@
+/pnfs/run1.root
+/pnfs/run3.root
