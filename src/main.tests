@@ -1,6 +1,7 @@
 // These tests run the real main, and the real Python, on a simulated machine.
 import server/scenarios { CommandResult, run_command, start_command, write_file }
 import ./grid
+import ./model { World }
 
 const arguments = "--rules rules --before before --listing CERN=cern --after after"
 const row = "a\tCERN\troot://eos.example//eos/a\n"
@@ -119,5 +120,51 @@ test "a reader that goes away ends the tool with 141" with scenarios {
     process = start_command(arguments)
     process.close_output()
     expect process.wait_for_exit(1m) == 141
+  })
+}
+
+fn run_in(world: World) -> CommandResult {
+  write_file("before", world.catalog(:before))
+  write_file("after", world.catalog(:after))
+  write_file("cern", world.listing("CERN"))
+  write_file("ral", world.listing("RAL"))
+  run_command("{arguments} --listing RAL=ral")
+}
+
+fn column(line: Str, index: Int) -> Str { line.split('\t').get(index) else panic("a short line") }
+
+test "the report matches the model" (world: World) with scenarios {
+  with_tool(() => {
+    run = run_in(world)
+    lines = run.stdout.lines()
+    expect lines.filter(line => column(line, 0) != "uninterpreted").join("\n")
+      == world.findings().join("\n")
+    expect lines
+        .filter(line => column(line, 0) == "uninterpreted")
+        .map(line => column(line, 2))
+        .join("\n")
+      == world.uninterpreted_addresses().join("\n")
+    expect run.exit_code == if lines.all(line => column(line, 0) == "in-transit") { 0 } else { 1 }
+  })
+}
+
+test "no file that a catalog means is suggested for deletion, however it's spelled" (world: World)
+    with scenarios {
+  with_tool(() => {
+    stdout = run_in(world).stdout
+    for entry in world.entries {
+      expect not stdout.contains("orphan\t{entry.file.site}\t{entry.file.path}\t")
+    }
+  })
+}
+
+test "a damaged byte in any input doesn't crash the program" (position: u16, byte: u8)
+    with scenarios {
+  (name, valid) = each(("rules", grid.rules_json), ("before", row), ("cern", "/eos/a\n"))
+  var contents = copy valid.bytes
+  contents[Int(position) % contents.size] = byte
+  with_tool(() => {
+    run = run_with(name, contents)
+    expect run.exit_code is 0 | 1 or (run.exit_code == 2 and run.stdout.is_empty())
   })
 }
