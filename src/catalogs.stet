@@ -65,11 +65,34 @@ spec fn holds(places: Map<Text, Set<Place>>, name: Text, place: Place) -> Bool {
 
 // Takes many rows at once, since each call to Python has a cost.
 pub fn Catalog.add_rows(edit self, rows: [Row], sites: Sites) {
+  // No row is dropped, and what was known stays known.
+  claim every row in rows { @accounts_for(row) }
+  claim @keeps_all_of(old self)
+
   splits = Urls.split(rows.map(row => row.address))
-  for index, row in rows { @add_row(row, splits[index], sites) }
+  for index, row in rows {
+    invariant every done in rows[..index] { @accounts_for(done) }
+    invariant @keeps_all_of(old self)
+
+    @add_row(row, splits[index], sites)
+  }
+}
+
+spec fn Catalog.accounts_for(self, row: Row) -> Bool {
+  (any place: Place { place.site == row.site and @lists(row.name, place) })
+    or (any each in @uninterpreted { each.row == row })
+}
+
+spec fn Catalog.keeps_all_of(self, earlier: Catalog) -> Bool {
+  (every name: Text, place: Place {
+    if earlier.lists(name, place) { @lists(name, place) }
+  }) and (every each in earlier.uninterpreted { @uninterpreted.has(each) })
 }
 
 fn Catalog.add_row(edit self, row: Row, split: Parts?, sites: Sites) {
+  claim @accounts_for(row)
+  claim @keeps_all_of(old self)
+
   path = sites.resolve(row.site, row.address, split) catch problem {
     return @set_aside(Uninterpreted { row, problem }, sites.suspects(row.site, split))
   }
