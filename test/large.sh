@@ -1,0 +1,38 @@
+#!/bin/sh
+# Runs the built program on catalogs that spell each address differently, and checks its totals.
+# FILES sets how many logical files there are, in thousands. Each has a copy at two sites.
+set -eu
+cp "$(dirname "$0")/../example/rules.json" .
+thousands=${FILES:-100}
+
+# Of each thousand files, CERN loses two and DESY loses one of those. CERN also has an orphan, and
+# one file arrives there.
+awk -v count="${thousands}000" 'BEGIN {
+  OFS = "\t"
+  for (i = 0; i < count; i++) {
+    kind = i % 1000
+    name = sprintf("mc23:AOD.%09d.pool.root", i)
+    path = sprintf("mc23/%02x/%02x/AOD.%09d.pool.root", i % 251, i % 241, i)
+    if (kind != 3) print name, "CERN", "root://eos.example:1094//eos/" path > "before"
+    print name, "DESY", "srm://dcache.example:8443/srm/managerv2?SFN=/pnfs/" path > "before"
+    print name, "CERN", "davs://eos.example:8444/dav/" path > "after"
+    print name, "DESY", "root://dcache.example//store/" path > "after"
+    if (kind > 1) print "/eos/" path > "cern"
+    if (kind == 2) print "/eos/" path ".part" > "cern"
+    if (kind != 1) print "/pnfs/" path > "desy"
+  }
+}'
+
+code=0
+"$PROGRAM" --rules rules.json --before before --listing CERN=cern --listing DESY=desy \
+  --after after > out 2> summary || code=$?
+test "$code" = 1
+
+twice=$((2 * thousands))
+diff - summary <<END
+CERN: $twice lost, $thousands orphan, 0 unmatched, 0 uninterpreted, $thousands in-transit
+DESY: $thousands lost, 0 orphan, 0 unmatched, 0 uninterpreted, 0 in-transit
+END
+
+test "$(head -n "$twice" out | grep -c 'no surviving copy')" = "$twice"
+test "$(grep -c '1 surviving copy' out)" = "$thousands"
