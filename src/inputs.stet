@@ -55,10 +55,6 @@ pub fn read_storage(files: [(Text, cli.File)], sites: Sites) -> Storage {
     })
   }
 
-  if storage.listed_folder() is some(folder) {
-    fail BadInput { message: "the listing for {folder.site} has a folder in it: {folder.path}" }
-  }
-
   storage
 }
 

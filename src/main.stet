@@ -31,7 +31,12 @@ fn read_snapshots(options: Options) -> Snapshots {
   storage = inputs.read_storage(options.listings, sites)
   before = inputs.read_catalog(options.before, sites)
   after = inputs.read_catalog(options.after, sites)
-  Snapshots { before, storage, after }
+  snapshots = Snapshots { before, storage, after }
+  if (snapshots.storage.listed_folder() else snapshots.unentered_folder()) is some(folder) {
+    fail BadInput { message: "the listing for {folder.site} has a folder in it: {folder.path}" }
+  }
+
+  snapshots
 }
 
 fn print_report(snapshots: Snapshots) -> Tally {

@@ -100,6 +100,23 @@ test "a listing that can't be trusted gives no report at all" with scenarios {
   })
 }
 
+test "a folder that the listing didn't enter isn't suggested for deletion" with scenarios {
+  name = each("before", "after")
+  with_tool(() => {
+    write_file(name, "{row}b\tCERN\troot://eos.example//eos/run1/raw/b\n")
+    expect run_with("cern", "/eos/a\n/eos/run1\n")
+      == refusal("the listing for CERN has a folder in it: /eos/run1")
+  })
+}
+
+test "a path below a cataloged file is simply lost" with scenarios {
+  rows = "{row}b\tCERN\troot://eos.example//eos/a/b\n"
+  with_tool(() => {
+    write_file("before", rows)
+    expect run_with("after", rows).stdout == "lost\tCERN\t/eos/a/b\tb\tno surviving copy\n"
+  })
+}
+
 test "a wrong command line or wrong rules are refused" with scenarios {
   with_tool(() => {
     expect run_command("{arguments} --listing FNAL=cern")

@@ -50,6 +50,28 @@ fn Snapshots.is_cataloged(self, place: Place) -> Bool {
   @before.names.has(place) or @after.names.has(place)
 }
 
+// Finds a listed path that neither catalog lists, but that has a cataloged file below it. That's a
+// folder or a link which the listing didn't enter, and it mustn't be taken for an orphan.
+pub fn Snapshots.unentered_folder(self) -> Place? {
+  strays = Set.of(@strays())
+  @stray_above(@before, strays) else @stray_above(@after, strays)
+}
+
+fn Snapshots.stray_above(self, catalog: Catalog, strays: Set<Place>) -> Place? {
+  for place, _ in catalog.names {
+    // `Storage.listed_folder` covers what's above the files that storage has.
+    if not @storage.listed_sites.has(place.site) or @storage.files.has(place) { continue }
+
+    var folder = copy place
+    while folder.path.parent() is some(parent) {
+      folder.path = parent
+      if strays.has(folder) { return folder }
+    }
+  }
+
+  none
+}
+
 pub fn Snapshots.is_doubted(self, site: Text) -> Bool {
   @before.doubted_sites.has(site) or @after.doubted_sites.has(site)
 }
