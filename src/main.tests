@@ -150,7 +150,8 @@ fn run_in(world: World) -> CommandResult {
 
 fn column(line: Str, index: Int) -> Str { line.split('\t').get(index) else panic("a short line") }
 
-test "the report matches the model" (world: World) with scenarios {
+test "the report matches the model" (generated: World) with scenarios {
+  world = each(generated, generated.with_more_losses())
   with_tool(() => {
     run = run_in(world)
     lines = run.stdout.lines()

@@ -17,6 +17,16 @@ pub table File | site: Str | path: Str | leaf: Str {
 pub data Entry { name: Name, file: File, timing: Timing, style_before: Style, style_after: Style }
 pub data World { entries: List<Entry>, stored: List<File> }
 
+// Losses are rare in a generated world. This one also has each file in both catalogs, under
+// addresses that can be interpreted, wherever an entry mentions it.
+pub fn World.with_more_losses(self) -> World {
+  settled = @entries.map(entry => {
+    Entry { ..entry, timing: :both, style_before: :plain, style_after: :decorated }
+  })
+
+  World { entries: @entries + settled, stored: @stored }
+}
+
 data Line { name: Name, file: File, style: Style }
 
 table prefix(site: Str, style: Style) -> Str {
