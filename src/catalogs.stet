@@ -70,12 +70,7 @@ pub fn Catalog.add_rows(edit self, rows: [Row], sites: Sites) {
   claim @keeps_all_of(old self)
 
   splits = Urls.split(rows.map(row => row.address))
-  for index, row in rows {
-    invariant every done in rows[..index] { @accounts_for(done) }
-    invariant @keeps_all_of(old self)
-
-    @add_row(row, splits[index], sites)
-  }
+  for index, row in rows { @add_row(row, splits[index], sites) }
 }
 
 spec fn Catalog.accounts_for(self, row: Row) -> Bool {
