@@ -25,6 +25,8 @@ Each finding is a line of five fields, with tabs between them: its kind, the sit
 | `uninterpreted` | This address wasn't mapped to a path. The details say why. |
 | `in-transit` | Only one catalog lists this copy, so it was arriving or leaving. |
 
+An uninterpreted address counts against the site that its line names, and against any site that uses its host.
+
 The exit code is 0 if nothing but transfers was found, 1 for any other finding, 2 for bad input, which gives no report, and 3 if the report couldn't be written.
 
 An upload that begins before the listing and isn't registered until after the second catalog looks like an orphan. So leave more time on each side of the listing than your slowest transfer takes.
@@ -50,13 +52,13 @@ The protocols are `root`, `roots`, `xroot`, `xroots`, `srm`, `gsiftp`, `http`, `
 ## What's proved
 These hold once addresses have been mapped to paths:
 - A copy is called lost exactly when both catalogs list it, and its site's listing doesn't.
-- A stored file is called an orphan exactly when neither catalog lists it, and its site isn't in doubt.
+- A stored file is called an orphan exactly when neither catalog lists it, and no uninterpreted address was counted against its site.
 - A site that either catalog gives an uninterpreted address gets no deletion suggestions.
 - A lost file's surviving copies are exactly the stored files that the later catalog gives it and a listing shows. Each counts once, however many addresses were mapped to it.
 - Losses are in order of how many copies survive, so those with none come first.
 - Every catalog row that's read becomes a copy at its site, or is kept as uninterpreted.
 
 ## What's only tested or checked
-Splitting an address, interpreting it and mapping it to a path are only tested, and so is which other sites an uninterpreted address puts in doubt. So are reading the files, the list of transfers, and printing the report. The tests compare the whole command with a simple model on generated grids. Python's split of each address is checked on every call: if the parts don't spell the address again, it's uninterpreted.
+Splitting an address, interpreting it and mapping it to a path are only tested, and so is which other sites an uninterpreted address counts against. So are reading the files, the list of transfers, and printing the report. The tests compare the whole command with a simple model on generated grids. Python's split of each address is checked on every call: if the parts don't spell the address again, it's uninterpreted.
 
 Everything is held in memory. Two catalogs of two million rows each took about a minute and 1.2 GB, or 2.2 GB with every file lost.
