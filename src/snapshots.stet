@@ -73,6 +73,9 @@ fn Snapshots.stray_above(self, catalog: Catalog, strays: Set<Place>) -> Place? {
 }
 
 pub fn Snapshots.is_doubted(self, site: Text) -> Bool {
+  // The claims on `orphans` and `unmatched` rest on this one.
+  claim result == (@before.doubted_sites.has(site) or @after.doubted_sites.has(site))
+
   @before.doubted_sites.has(site) or @after.doubted_sites.has(site)
 }
 
