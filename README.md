@@ -25,7 +25,7 @@ Each finding is a line of five fields, with tabs between them: its kind, the sit
 | `uninterpreted` | This address wasn't mapped to a path. The details say why. |
 | `in-transit` | Only one catalog lists this copy, so it was arriving or leaving. |
 
-An uninterpreted address counts against the site that its line names, and against any site that uses its host.
+An uninterpreted address counts against the site that its line names, and against any site whose host appears in it, even if it's too damaged to split.
 
 The exit code is 0 if nothing but transfers was found, 1 for any other finding, 2 for bad input, which gives no report, and 3 if the report couldn't be written.
 

@@ -61,6 +61,26 @@ pub fn Problem.message(self) -> Text {
 // Names are the same host with or without a final dot.
 pub fn host_of(parts: Parts) -> Str { parts.host.trim_suffix(".") }
 
+// Returns the address in the form that `mentions_host` searches.
+pub fn searchable(address: Str) -> Text { (address.percent_decode() else address).lower_ascii() }
+
+// Looks for a host anywhere in the text, since a damaged address has no place that's sure to be its
+// host, and a proxy's address has two. It compares whole labels, so se.org isn't in base.org.
+pub fn mentions_host(text: Str, host: Str) -> Bool {
+  if not text.contains(host) { return false }  // This is only for speed.
+  for at in 0..=text.size - host.size {
+    if text.bytes[at..].starts_with(host)
+        and not is_in_label(text.get(at - 1))
+        and not is_in_label(text.get(at + host.size)) {
+      return true
+    }
+  }
+
+  false
+}
+
+fn is_in_label(byte: u8?) -> Bool { byte is some('a'..='z' | '0'..='9' | '-') }
+
 // `split` is what urllib.parse made of the address.
 pub fn locate(address: Str, split: Parts?, ignored_parameters: [Text]) -> Location {
   if address.has('#') { fail Problem.fragment }

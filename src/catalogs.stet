@@ -89,7 +89,7 @@ fn Catalog.add_row(edit self, row: Row, split: Parts?, sites: Sites) {
   claim @keeps_all_of(old self)
 
   path = sites.resolve(row.site, row.address, split) catch problem {
-    return @set_aside(Uninterpreted { row, problem }, sites.suspects(row.site, split))
+    return @set_aside(Uninterpreted { row, problem }, sites.suspects(row.site, row.address, split))
   }
 
   @add_copy(row.name, Place { site: row.site, path })

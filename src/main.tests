@@ -109,6 +109,14 @@ test "a folder that the listing didn't enter isn't suggested for deletion" with 
   })
 }
 
+test "a damaged address under the wrong site doesn't get its file deleted" with scenarios {
+  with_tool(() => {
+    write_file("before", "")
+    expect run_with("after", "a\tRAL\troot://eos.example:x//eos/a\n").stdout.lines()[0]
+      == "unmatched\tCERN\t/eos/a\t-\tkeep: an uninterpreted address may name it"
+  })
+}
+
 test "a path below a cataloged file is simply lost" with scenarios {
   rows = "{row}b\tCERN\troot://eos.example//eos/a/b\n"
   with_tool(() => {

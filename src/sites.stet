@@ -94,16 +94,28 @@ pub fn Sites.can_address(self, name: Str, path: StoragePath) -> Bool {
 }
 
 // Returns the sites where an uninterpreted address may have its file: the one that the catalog
-// names, and any that uses its host. If the rules know neither, it could be anywhere.
-pub fn Sites.suspects(self, name: Str, split: Parts?) -> List<Text> {
+// names, and any whose host is in the address. If the rules know neither that site nor the host
+// that Python found, it could be anywhere.
+pub fn Sites.suspects(self, name: Str, address: Str, split: Parts?) -> List<Text> {
   claim result.has(name)
 
   host = if split is some(parts) { addresses.host_of(parts) } else { "" }
-  hosts =
-    @by_name.filter_map((other, site) => if site.uses(host) { some(copy other) } else { none })
-  var suspects = if hosts.is_empty() and not @has(name) { @by_name.keys() } else { hosts }
+  text = addresses.searchable(address)
+  is_anywhere = not @has(name) and not @by_name.any((_, site) => site.uses(host))
+  var suspects = @by_name.filter_map((other, site) => {
+    if is_anywhere or site.uses(host) or site.is_mentioned_in(text) {
+      some(copy other)
+    } else {
+      none
+    }
+  })
+
   suspects.push_unique(name)
   suspects
 }
 
 fn Site.uses(self, host: Str) -> Bool { @rules.any(rule => rule.door.host == host) }
+
+fn Site.is_mentioned_in(self, text: Str) -> Bool {
+  @rules.any(rule => addresses.mentions_host(text, rule.door.host))
+}

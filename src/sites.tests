@@ -85,7 +85,7 @@ test "sites may share a host or a folder's name, but not files" {
 }
 
 fn suspects_of(site: Str, address: Str) -> List<Text> {
-  Sites.parse(grid.rules_json).suspects(site, Urls.split([address])[0]).sorted()
+  Sites.parse(grid.rules_json).suspects(site, address, Urls.split([address])[0]).sorted()
 }
 
 test "an uninterpreted address counts against each site that it may belong to" {
@@ -94,4 +94,28 @@ test "an uninterpreted address counts against each site that it may belong to" {
   expect suspects_of("CERN", "ftp://DESY.example./a") == ["CERN", "DESY"]
   expect suspects_of("cern", "root://eos.example//eos/a") == ["CERN", "cern"]
   expect suspects_of("cern", "root://alias.example//a") == ["CERN", "DESY", "RAL", "cern"]
+}
+
+test "a damaged address still counts against the site whose host is in it" {
+  address = each(
+    "root://eos.example:x//eos/a",
+    "root://EOS.example:99999//eos/a",
+    "root:/eos.example//eos/a",
+    "root://[eos.example//eos/a",
+    "root://eos.example..//eos/a",
+    "root://eos%2Eexample//eos/a",
+    "root://eos.exa\rmple//eos/a",
+    "root://spare.example,eos.example//eos/a",
+    "root://proxy//root://eos.example//eos/a",
+    "https://proxy/?url=davs%3A%2F%2Feos.example%2Fdav%2Fa",
+    "eos.example:1094//eos/100%",
+    "root://geos.example,eos.example",
+  )
+
+  expect suspects_of("RAL", address) == ["CERN", "RAL"]
+}
+
+test "a host that only looks similar isn't counted" {
+  host = each("geos.example", "my-eos.example", "1eos.example", "eos.examples", "eos.example-2")
+  expect suspects_of("RAL", "root://{host}:x//eos/a") == ["RAL"]
 }
