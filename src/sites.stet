@@ -25,7 +25,7 @@ pub fn Sites.parse(source: [u8]) -> Sites {
   for name, written in written_sites {
     site = parse_site(name, written)
     for other_name, other in by_name {
-      if site.rules.any(rule => other.rules.any(other_rule => rule.shares_files_with(other_rule))) {
+      if site.shares_files_with(other) {
         fail BadRules { message: "{other_name} and {name} have overlapping storage on one host" }
       }
     }
@@ -63,10 +63,15 @@ fn parse_rule(written: WrittenRule) -> Rule {
   Rule { door: location.door, prefix: location.path, folder }
 }
 
-// If two sites shared files, one's listing would show the other's files as orphans.
-fn Rule.shares_files_with(self, other: Rule) -> Bool {
-  (@door.host == other.door.host and @folder.overlaps(other.folder))
-    or (@door == other.door and @prefix.overlaps(other.prefix))
+// If two sites shared files, one's listing would show the other's files as orphans. All of a site's
+// hosts lead to one file system, so it doesn't matter which rule names the host that they share.
+fn Site.shares_files_with(self, other: Site) -> Bool {
+  shares_host = @rules.any(rule => other.uses(rule.door.host))
+  shares_host and @rules.any(rule => other.rules.any(other_rule => rule.overlaps(other_rule)))
+}
+
+fn Rule.overlaps(self, other: Rule) -> Bool {
+  @folder.overlaps(other.folder) or (@door == other.door and @prefix.overlaps(other.prefix))
 }
 
 pub fn Sites.has(self, name: Str) -> Bool { @by_name.has(name) }

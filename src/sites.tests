@@ -84,6 +84,13 @@ test "sites may share a host or a folder's name, but not files" {
   }
 }
 
+test "sites that share a host can't have one folder, even behind their other hosts" {
+  first = site_json("A", [rule_json("root://h//a", "/a"), rule_json("davs://a/", "/data")])
+  expect sites_of([first, site_json("B", [rule_json("root://h//b", "/data/b")])]) fails BadRules {
+    message: "A and B have overlapping storage on one host",
+  }
+}
+
 fn suspects_of(site: Str, address: Str) -> List<Text> {
   Sites.parse(grid.rules_json).suspects(site, address, Urls.split([address])[0]).sorted()
 }
