@@ -21,9 +21,19 @@ pub table Flaw   | message: Str {
 // Reads a path as a file system does, where a run of slashes means the same as one. What `..` means
 // depends on links that can't be seen from here, so it's refused.
 pub fn StoragePath.read(text: Str) -> StoragePath {
+  // Only slashes are ever dropped, so two files are never taken for one.
+  claim if succeeds { Text(result).bytes == joined(text.parts('/')) }
+  claim succeeds
+    == (text.starts_with("/")
+      and not text.ends_with(" ")
+      and is_printable(text)
+      and (every name in text.parts('/') { name != "." and name != ".." }))
+
   if not text.starts_with("/") { fail Flaw.not_absolute }
   if text.ends_with(" ") { fail Flaw.trailing_blank }
   for char in text.chars {
+    invariant is_printable(text) == is_printable(_rest)
+
     if char.is_unsafe_to_print() { fail Flaw.unprintable }
   }
 
@@ -38,9 +48,39 @@ pub fn StoragePath.read(text: Str) -> StoragePath {
   StoragePath(path)
 }
 
+spec fn is_printable(text: Str) -> Bool {
+  every char in text.chars { not char.is_unsafe_to_print() }
+}
+
+spec fn joined(names: [List<u8>]) -> [u8] {
+  names.flat_map(name => if name.is_empty() { [] } else { ['/'] + name })
+}
+
+// A doubled slash doesn't make another file.
+pub proof fn slashes_merge(single: Str, doubled: Str, start: [u8], end: [u8]) {
+  require single.bytes == start + ['/'] + end, doubled.bytes == start + ['/', '/'] + end
+  claim if StoragePath.read(single) returns path and StoragePath.read(doubled) returns other {
+    other == path
+  }
+
+  parts_join(start, '/', end)
+  parts_join(start, '/', ['/'] + end)
+  parts_join([], '/', end)
+  prove doubled.bytes == start + ['/'] + (['/'] + end)
+  prove doubled.parts('/') == start.parts('/') + ([[]] + end.parts('/'))
+  prove joined(single.parts('/')) == joined(start.parts('/')) + joined(end.parts('/'))
+  prove joined(doubled.parts('/')) == joined(start.parts('/')) + joined(end.parts('/'))
+}
+
 // Compares whole names, so /data2/a isn't inside /data. Nor is a folder inside itself.
 pub fn StoragePath.is_inside(self, folder: StoragePath) -> Bool {
+  claim result == @is_below(folder)
+
   Text(self).strip_prefix(Text(folder)) is some(rest) and rest.starts_with("/")
+}
+
+pub spec fn StoragePath.is_below(self, folder: StoragePath) -> Bool {
+  Text(self).bytes.starts_with(Text(folder).bytes + ['/'])
 }
 
 pub fn StoragePath.overlaps(self, other: StoragePath) -> Bool {
@@ -50,12 +90,18 @@ pub fn StoragePath.overlaps(self, other: StoragePath) -> Bool {
 // Returns the path that's below `to` as this one is below `from`.
 pub fn StoragePath.moved(self, from: StoragePath, to: StoragePath) -> StoragePath {
   require @is_inside(from)
+  claim Text(result).bytes == Text(to).bytes + Text(self).bytes[Text(from).size..]
+  claim result.is_below(to)
 
   StoragePath("{to}{Text(self)[Text(from).size..]}")
 }
 
 // The top folder has no parent.
 pub fn StoragePath.parent(self) -> StoragePath? {
+  claim every folder: StoragePath {
+    @is_below(folder) == (result is some(parent) and (parent == folder or parent.is_below(folder)))
+  }
+
   at = try Text(self).find_last('/')
   StoragePath(Text(self)[..at])
 }
