@@ -67,6 +67,8 @@ pub fn searchable(address: Str) -> Text { (address.percent_decode() else address
 // Looks for a host anywhere in the text, since a damaged address has no place that's sure to be its
 // host, and a proxy's address has two. It compares whole labels, so se.org isn't in base.org.
 pub fn mentions_host(text: Str, host: Str) -> Bool {
+  claim result == any at in 0..=text.size { is_mention(text, host, at) }
+
   if not text.contains(host) { return false }  // This is only for speed.
   for at in 0..=text.size - host.size {
     if text.bytes[at..].starts_with(host)
@@ -79,10 +81,41 @@ pub fn mentions_host(text: Str, host: Str) -> Bool {
   false
 }
 
+spec fn is_mention(text: [u8], host: [u8], at: Int) -> Bool {
+  appears_at(text, host, at)
+    and (at == 0 or not is_label_byte(text[at - 1]))
+    and (at + host.size == text.size or not is_label_byte(text[at + host.size]))
+}
+
+spec fn is_label_byte(byte: u8) -> Bool { 'a' <= byte <= 'z' or byte.is_digit() or byte == '-' }
+
 fn is_in_label(byte: u8?) -> Bool { byte is some('a'..='z' | '0'..='9' | '-') }
 
 // `split` is what urllib.parse made of the address.
 pub fn locate(address: Str, split: Parts?, ignored_parameters: [Text]) -> Location {
+  // Nothing is guessed: an address with any part that isn't understood is refused.
+  claim if succeeds {
+    split is some(parts)
+      and parts.spell(address)
+      and not address.has('#')
+      and is_door_of(result.door, parts)
+      and written_path(result.door.protocol.family, parts, ignored_parameters) returns written
+      and not written.contains("://")
+      and result.door.is_relative
+        == (result.door.protocol.family == :xrootd and not written.starts_with("//"))
+      and result.is_folder == written.ends_with("/")
+      and unescape(result.door.protocol.family, written) returns decoded
+      and StoragePath.read(decoded) returns path
+      and result.path == path
+  }
+
+  // An ordinary address is never refused.
+  claim if split is some(parts)
+      and is_ordinary(address, parts)
+      and StoragePath.read(parts.path) succeeds {
+    succeeds
+  }
+
   if address.has('#') { fail Problem.fragment }
   parts = split else fail Problem.malformed
   if not parts.spell(address) or host_of(parts).is_empty() { fail Problem.malformed }
@@ -105,14 +138,51 @@ pub fn locate(address: Str, split: Parts?, ignored_parameters: [Text]) -> Locati
   Location { door, path, is_folder: written.ends_with("/") }
 }
 
+// A host's final dot and a default port make no difference.
+spec fn is_door_of(door: Door, parts: Parts) -> Bool {
+  door.protocol.name == parts.scheme
+    and door.port == (parts.port else door.protocol.default_port)
+    and parts.host.bytes == door.host.bytes + (if parts.host.ends_with(".") { ['.'] } else { [] })
+}
+
+spec fn is_ordinary(address: Str, parts: Parts) -> Bool {
+  parts.spell(address)
+    and not address.has('#')
+    and Protocol.from_name(parts.scheme) is not none
+    and parts.host != ""
+    and parts.host != "."
+    and parts.query.is_empty()
+    and not parts.path.has('%')
+    and not parts.path.contains("://")
+}
+
 // In SRM's long form, srm://host/srm/managerv2?SFN=/a, the path only names the web service, and the
 // file is in the query. Any other parameter has to be one that the site calls harmless.
 fn written_path(family: Family, parts: Parts, ignored_parameters: [Text]) -> Str {
+  // Each parameter has to be harmless or name the file, and the file can be named only once.
+  spec parameters = parts.query.parts('&')
+  claim succeeds
+    == (parts.query.is_empty()
+      or (not parts.query.has('?') and are_understood(family, parameters, ignored_parameters)))
+  claim if succeeds {
+    result.bytes == (named_file(family, parameters) else parts.path.bytes)
+  }
+
   if parts.query.is_empty() { return parts.path }
   if parts.query.has('?') { fail Problem.second_question_mark }
 
   var file_name: Str? = none
+  spec var done = List<List<u8>>()
   for parameter in parts.query.split('&') {
+    invariant done + _rest.remaining() == parameters
+    invariant are_understood(family, done, ignored_parameters)
+    invariant (file_name is none) == (done.count(each => names_file(family, each)) == 0)
+    invariant match file_name {
+      some(value) => named_file(family, done) == some(value.bytes)
+      none => named_file(family, done) is none
+    }
+
+    spec done = done + [parameter.bytes]
     (name, value) = parameter.cut('=')
     if family == :srm and name == "SFN" {
       if file_name is not none or value is none { fail Problem.malformed }
@@ -125,7 +195,35 @@ fn written_path(family: Family, parts: Parts, ignored_parameters: [Text]) -> Str
   file_name else parts.path
 }
 
+spec fn names_file(family: Family, parameter: [u8]) -> Bool {
+  family == :srm and parameter.cut('=').0 == "SFN"
+}
+
+spec fn named_file(family: Family, parameters: [List<u8>]) -> [u8]? {
+  parameter = try parameters.first_where(each => names_file(family, each))
+  parameter.cut('=').1
+}
+
+spec fn are_understood(family: Family, parameters: [List<u8>], ignored: [Text]) -> Bool {
+  parameters.count(each => names_file(family, each)) <= 1 and every each in parameters {
+    if names_file(family, each) {
+      each.cut('=').1 is not none
+    } else {
+      any name in ignored { name.bytes == each.cut('=').0 }
+    }
+  }
+}
+
 fn unescape(family: Family, path: Str) -> Text {
+  claim if not path.has('%') { succeeds and result == path }
+
+  // Escapes are decoded once, only where the protocol has them, and never into a slash.
+  claim if path.has('%') and succeeds {
+    family == :web
+      and path.percent_decode() == some(result)
+      and not path.lower_ascii().contains("%2f")
+  }
+
   if not path.has('%') { return path }
   if family != :web { fail Problem.unclear_escape }
   if path.lower_ascii().contains("%2f") { fail Problem.bad_escape }
