@@ -83,6 +83,10 @@ pub spec fn StoragePath.is_below(self, folder: StoragePath) -> Bool {
   Text(self).bytes.starts_with(Text(folder).bytes + ['/'])
 }
 
+pub spec fn StoragePath.is_apart_from(self, other: StoragePath) -> Bool {
+  self != other and not @is_below(other) and not other.is_below(self)
+}
+
 pub fn StoragePath.overlaps(self, other: StoragePath) -> Bool {
   self == other or @is_inside(other) or other.is_inside(self)
 }

@@ -1,6 +1,6 @@
 // The site rules, which map addresses to storage paths.
 import json { Json }
-import ./addresses { Door, Problem }
+import ./addresses { Door, Location, Problem }
 import ./paths { StoragePath }
 import ./urls { Parts, Urls }
 
@@ -10,9 +10,39 @@ data WrittenRule is Json { prefix: Text, folder: Text }
 
 // What's below `prefix` at this door is stored below `folder`.
 type Rule { door: Door, prefix: StoragePath, folder: StoragePath }
+
 type Site { rules: List<Rule>, ignored_parameters: List<Text> }
+  // No prefix has two rules, so their order never decides where an address leads.
+  claim has_distinct_prefixes(@rules)
 
 pub type Sites { by_name: Map<Text, Site> }
+  claim are_apart(@by_name)
+
+spec fn has_distinct_prefixes(rules: [Rule]) -> Bool {
+  every a in rules {
+    every b in rules {
+      if a.door == b.door and a.prefix == b.prefix { a.folder == b.folder }
+    }
+  }
+}
+
+// Sites on one host have no folder in common, and no prefix at the same door.
+spec fn are_apart(by_name: Map<Text, Site>) -> Bool {
+  every name, site in by_name {
+    every other_name, other in by_name { name == other_name or site.is_apart_from(other) }
+  }
+}
+
+spec fn Site.is_apart_from(self, other: Site) -> Bool {
+  (every a in @rules {
+    every b in other.rules { a.door.host != b.door.host }
+  })
+    or every a in @rules {
+      every b in other.rules {
+        a.folder.is_apart_from(b.folder) and (a.door != b.door or a.prefix.is_apart_from(b.prefix))
+      }
+    }
+}
 
 pub data BadRules { message: Text }
 
@@ -66,6 +96,9 @@ fn parse_rule(written: WrittenRule) -> Rule {
 // If two sites shared files, one's listing would show the other's files as orphans. All of a site's
 // hosts lead to one file system, so it doesn't matter which rule names the host that they share.
 fn Site.shares_files_with(self, other: Site) -> Bool {
+  claim result == not @is_apart_from(other)
+  claim result == not other.is_apart_from(self)
+
   shares_host = @rules.any(rule => other.uses(rule.door.host))
   shares_host and @rules.any(rule => other.rules.any(other_rule => rule.overlaps(other_rule)))
 }
@@ -78,23 +111,106 @@ pub fn Sites.has(self, name: Str) -> Bool { @by_name.has(name) }
 
 // Maps an address by the rule with the longest prefix that covers it.
 pub fn Sites.resolve(self, name: Str, address: Str, split: Parts?) -> StoragePath {
+  // It maps every file's address that one of this site's rules covers, and no other.
+  claim succeeds
+    == (@location_of(name, address, split) is some(location)
+      and not location.is_folder
+      and any rule in @rules_of(name) { rule.covers(location) })
+
+  // The longest prefix is swapped for its folder, and the rest of the path is kept as it is.
+  claim if succeeds {
+    @location_of(name, address, split) is some(location)
+      and (any rule in @rules_of(name) { rule.is_closest(@rules_of(name), location) })
+      and every rule in @rules_of(name) {
+        if rule.is_closest(@rules_of(name), location) {
+          Text(result).bytes == Text(rule.folder).bytes + rule.rest_of(location)
+        }
+      }
+  }
+
+  // A file is never looked for where its site's listing couldn't show it.
+  claim if succeeds { @can_address(name, result) }
+
   site = @by_name.get(name) else fail Problem.unknown_site
   location = addresses.locate(address, split, site.ignored_parameters)
   if location.is_folder { fail Problem.folder }
 
+  rule = site.closest_rule(location) else fail Problem.no_rule
+  location.path.moved(rule.prefix, rule.folder)
+}
+
+// No address leads to two sites, so a line with the wrong site can't invent a copy there.
+pub proof fn has_one_site(sites: Sites, name: Text, other: Text, address: Text, split: Parts?) {
+  claim if sites.resolve(name, address, split) succeeds
+      and sites.resolve(other, address, split) succeeds {
+    name == other
+  }
+
+  if sites.location_of(name, address, split) is some(a)
+      and sites.location_of(other, address, split) is some(b) {
+    prove a.door == b.door
+    prove a.path == b.path
+    prove every first in sites.rules_of(name) {
+      every second in sites.rules_of(other) {
+        if first.covers(a) and second.covers(b) { not first.prefix.is_apart_from(second.prefix) }
+      }
+    }
+  }
+}
+
+fn Site.closest_rule(self, location: Location) -> read Rule? {
+  claim is_choice(result, @rules, location)
+
   var best: read Rule? = none
-  for rule in site.rules {
+  for index, rule in @rules {
+    invariant is_choice(best, @rules[..index], location)
+
     if rule.door != location.door or not location.path.is_inside(rule.prefix) { continue }
     if best is some(earlier) and earlier.prefix.is_inside(rule.prefix) { continue }
     best = rule
   }
 
-  rule = best else fail Problem.no_rule
-  location.path.moved(rule.prefix, rule.folder)
+  best
 }
 
-// Returns true if some address could lead to this path.
+spec fn is_choice(choice: Rule?, rules: [Rule], location: Location) -> Bool {
+  match choice {
+    some(rule) => rules.has(rule) and rule.is_closest(rules, location)
+    none => every rule in rules { not rule.covers(location) }
+  }
+}
+
+spec fn Sites.rules_of(self, name: Str) -> [Rule] {
+  if @by_name.get(name) is some(site) { site.rules } else { [] }
+}
+
+spec fn Sites.location_of(self, name: Str, address: Str, split: Parts?) -> Location? {
+  site = try @by_name.get(name)
+  if addresses.locate(address, split, site.ignored_parameters) returns location {
+    some(location)
+  } else {
+    none
+  }
+}
+
+spec fn Rule.covers(self, location: Location) -> Bool {
+  @door == location.door and location.path.is_below(@prefix)
+}
+
+spec fn Rule.rest_of(self, location: Location) -> [u8] {
+  if @covers(location) { Text(location.path).bytes[Text(@prefix).size..] } else { [] }
+}
+
+spec fn Rule.is_closest(self, rules: [Rule], location: Location) -> Bool {
+  @covers(location) and every other in rules {
+    if other.covers(location) { Text(other.prefix).size <= Text(@prefix).size }
+  }
+}
+
+// Returns true if the path is below one of the site's folders.
 pub fn Sites.can_address(self, name: Str, path: StoragePath) -> Bool {
+  claim result == any rule in @rules_of(name) { path.is_below(rule.folder) }
+
   @by_name.get(name) is some(site) and site.rules.any(rule => path.is_inside(rule.folder))
 }
 
