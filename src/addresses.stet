@@ -62,7 +62,12 @@ pub fn Problem.message(self) -> Text {
 pub fn host_of(parts: Parts) -> Str { parts.host.trim_suffix(".") }
 
 // Returns the address in the form that `mentions_host` searches.
-pub fn searchable(address: Str) -> Text { (address.percent_decode() else address).lower_ascii() }
+pub fn searchable(address: Str) -> Text {
+  claim if not address.has('%') { result == address.lower_ascii() }
+  claim if address.percent_decode() is some(decoded) { result == decoded.lower_ascii() }
+
+  (address.percent_decode() else address).lower_ascii()
+}
 
 // Looks for a host anywhere in the text, since a damaged address has no place that's sure to be its
 // host, and a proxy's address has two. It compares whole labels, so se.org isn't in base.org.

@@ -218,7 +218,12 @@ pub fn Sites.can_address(self, name: Str, path: StoragePath) -> Bool {
 // names, and any whose host is in the address. If the rules know neither that site nor the host
 // that Python found, it could be anywhere.
 pub fn Sites.suspects(self, name: Str, address: Str, split: Parts?) -> List<Text> {
-  claim result.has(name)
+  claim every other: Text {
+    result.has(other)
+      == (other == name
+        or @has_host_in(other, address, split)
+        or (@by_name.has(other) and @is_strange(name, split)))
+  }
 
   host = if split is some(parts) { addresses.host_of(parts) } else { "" }
   text = addresses.searchable(address)
@@ -233,6 +238,24 @@ pub fn Sites.suspects(self, name: Str, address: Str, split: Parts?) -> List<Text
 
   suspects.push_unique(name)
   suspects
+}
+
+// The address's text is searched too, so this holds of one that couldn't be split.
+pub spec fn Sites.has_host_in(self, name: Text, address: Str, split: Parts?) -> Bool {
+  any rule in @rules_of(name) {
+    is_host(rule.door.host, split)
+      or addresses.mentions_host(addresses.searchable(address), rule.door.host)
+  }
+}
+
+spec fn Sites.is_strange(self, name: Str, split: Parts?) -> Bool {
+  not @by_name.has(name) and every _, site in @by_name {
+    every rule in site.rules { not is_host(rule.door.host, split) }
+  }
+}
+
+spec fn is_host(host: Text, split: Parts?) -> Bool {
+  host == if split is some(parts) { addresses.host_of(parts) } else { "" }
 }
 
 fn Site.uses(self, host: Str) -> Bool { @rules.any(rule => rule.door.host == host) }
