@@ -10,6 +10,13 @@ pub data Uninterpreted { row: Row, problem: Problem }
 pub data BadRow {}
 
 pub fn Row.parse(line_number: Int, line: Str) -> Row {
+  claim succeeds
+    == (line.parts('\t') is [name, site, _] and not name.is_empty() and not site.is_empty())
+  claim if succeeds {
+    line.parts('\t') == [result.name.bytes, result.site.bytes, result.address.bytes]
+      and result.line_number == line_number
+  }
+
   [name, site, address] = line.split('\t').list() else fail BadRow {}
   if name.is_empty() or site.is_empty() { fail BadRow {} }
   Row { line_number, name, site, address }
@@ -24,6 +31,11 @@ pub type Catalog {
   pub readonly doubted_sites: Set<Text> = Set(),
 }
   claim every each in @uninterpreted { @doubted_sites.has(each.row.site) }
+
+  // A place is here only if a file has it, and no file has it twice.
+  claim every _, files in @names {
+    not files.is_empty() and every name in files { files.count_of(name) == 1 }
+  }
 
 pub fn Catalog.new() -> Catalog { Catalog {} }
 
@@ -65,15 +77,77 @@ spec fn holds(places: Map<Text, Set<Place>>, name: Text, place: Place) -> Bool {
 
 // Takes many rows at once, since each call to Python has a cost.
 pub fn Catalog.add_rows(edit self, rows: [Row], sites: Sites) {
+  // The catalog gains just what these rows mean, given Python's split of each one's address.
+  claim any Urls.split(asked) returned splits {
+    asked == rows.map(row => row.address) and @extends(old self, rows, splits, sites)
+  }
+
   // No row is dropped, and what was known stays known.
   claim every row in rows { @accounts_for(row) }
   claim @keeps_all_of(old self)
 
   splits = Urls.split(rows.map(row => row.address))
-  for index, row in rows { @add_row(row, splits[index], sites) }
+  @add_split_rows(rows, splits, sites)
 }
 
-spec fn Catalog.accounts_for(self, row: Row) -> Bool {
+fn Catalog.add_split_rows(edit self, rows: [Row], splits: [Parts?], sites: Sites) {
+  require splits.size == rows.size
+  claim @extends(old self, rows, splits, sites)
+  claim every row in rows { @accounts_for(row) }
+  claim @keeps_all_of(old self)
+
+  for index, row in rows {
+    invariant @extends(old self, rows[..index], splits, sites)
+    invariant every done in rows[..index] { @accounts_for(done) }
+    invariant @keeps_all_of(old self)
+
+    @add_row(row, splits[index], sites)
+  }
+}
+
+pub spec fn Catalog.extends(
+  self,
+  earlier: Catalog,
+  rows: [Row],
+  splits: [Parts?],
+  sites: Sites,
+) -> Bool {
+  rows.size <= splits.size
+    and (every name: Text, place: Place {
+      @lists(name, place)
+        == (earlier.lists(name, place)
+          or any i, row in rows { row.gives(name, place, splits[i], sites) })
+    })
+    and (every entry: Uninterpreted {
+      @uninterpreted.has(entry)
+        == (earlier.uninterpreted.has(entry)
+          or any i, row in rows { row.is_refused_as(entry, splits[i], sites) })
+    })
+    and (every site: Text {
+      @doubted_sites.has(site)
+        == (earlier.doubted_sites.has(site)
+          or any i, row in rows { row.doubts(site, splits[i], sites) })
+    })
+}
+
+pub spec fn Row.gives(self, name: Text, place: Place, split: Parts?, sites: Sites) -> Bool {
+  name == @name
+    and place.site == @site
+    and sites.resolve(@site, @address, split) returns path
+    and path == place.path
+}
+
+spec fn Row.is_refused_as(self, entry: Uninterpreted, split: Parts?, sites: Sites) -> Bool {
+  entry.row == self
+    and sites.resolve(@site, @address, split) fails problem
+    and problem == entry.problem
+}
+
+pub spec fn Row.doubts(self, site: Text, split: Parts?, sites: Sites) -> Bool {
+  sites.resolve(@site, @address, split) fails and sites.suspects(@site, @address, split).has(site)
+}
+
+pub spec fn Catalog.accounts_for(self, row: Row) -> Bool {
   (any place: Place { place.site == row.site and @lists(row.name, place) })
     or (any each in @uninterpreted { each.row == row })
 }
@@ -85,6 +159,19 @@ spec fn Catalog.keeps_all_of(self, earlier: Catalog) -> Bool {
 }
 
 fn Catalog.add_row(edit self, row: Row, split: Parts?, sites: Sites) {
+  claim every name: Text, place: Place {
+    @lists(name, place) == ((old self).lists(name, place) or row.gives(name, place, split, sites))
+  }
+
+  claim every entry: Uninterpreted {
+    @uninterpreted.has(entry)
+      == ((old @uninterpreted).has(entry) or row.is_refused_as(entry, split, sites))
+  }
+
+  claim every site: Text {
+    @doubted_sites.has(site) == ((old @doubted_sites).has(site) or row.doubts(site, split, sites))
+  }
+
   claim @accounts_for(row)
   claim @keeps_all_of(old self)
 
