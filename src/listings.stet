@@ -10,6 +10,14 @@ pub data BadPath { message: Text }
 // Reads one line of a site's listing. A path that no address could lead to is refused, since a
 // listing made from the wrong folder would have every file lost, and every file an orphan.
 pub fn parse_line(line: Str, site: Str, sites: Sites) -> Place {
+  claim succeeds
+    == (StoragePath.read(line) returns read_path
+      and not line.ends_with("/")
+      and sites.can_address(site, read_path))
+  claim if succeeds {
+    result.site == site and result.path == StoragePath.read(line)
+  }
+
   path = StoragePath.read(line) catch flaw { fail BadPath { message: flaw.message } }
   if line.ends_with("/") { fail BadPath { message: "the path names a folder" } }
   if not sites.can_address(site, path) {
