@@ -43,6 +43,13 @@ pub fn Catalog.lists(self, name: Text, place: Place) -> Bool {
   @names.get(place) is some(names) and names.has(name)
 }
 
+pub fn Catalog.has_file_at(self, place: Place) -> Bool {
+  claim result == any name: Text { @lists(name, place) }
+
+  prove if @names.get(place) is some(names) { @lists(names[0], place) }
+  @names.has(place)
+}
+
 // Returns where each of these files has its copies. A file with none has no entry.
 pub fn Catalog.places_of(self, wanted: Set<Text>) -> Map<Text, Set<Place>> {
   claim every name: Text, place: Place {
@@ -85,6 +92,15 @@ pub fn Catalog.add_rows(edit self, rows: [Row], sites: Sites) {
   // No row is dropped, and what was known stays known.
   claim every row in rows { @accounts_for(row) }
   claim @keeps_all_of(old self)
+  claim any Urls.split(asked) returned splits {
+    asked == rows.map(row => row.address)
+      and splits.size == rows.size
+      and every i, row in rows { @reflects(row, splits[i], sites) }
+  }
+
+  claim every row: Row, split: Parts? {
+    if (old self).reflects(row, split, sites) { @reflects(row, split, sites) }
+  }
 
   splits = Urls.split(rows.map(row => row.address))
   @add_split_rows(rows, splits, sites)
@@ -145,6 +161,16 @@ spec fn Row.is_refused_as(self, entry: Uninterpreted, split: Parts?, sites: Site
 
 pub spec fn Row.doubts(self, site: Text, split: Parts?, sites: Sites) -> Bool {
   sites.resolve(@site, @address, split) fails and sites.suspects(@site, @address, split).has(site)
+}
+
+// What this row means is in the catalog, whatever else is.
+pub spec fn Catalog.reflects(self, row: Row, split: Parts?, sites: Sites) -> Bool {
+  (every place: Place {
+    if row.gives(row.name, place, split, sites) { @lists(row.name, place) }
+  })
+    and every site: Text {
+      if row.doubts(site, split, sites) { @doubted_sites.has(site) }
+    }
 }
 
 pub spec fn Catalog.accounts_for(self, row: Row) -> Bool {

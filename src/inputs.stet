@@ -5,6 +5,7 @@ import ./catalogs { Catalog, Row }
 import ./listings { Storage }
 import ./paths { Place }
 import ./sites { Sites }
+import ./urls { Urls }
 
 const rows_per_batch = 4096
 
@@ -27,16 +28,21 @@ pub fn read_catalog(file: cli.File, sites: Sites) -> Catalog {
     every Row.parse(_, _) returned row { result.accounts_for(row) }
   }
 
+  claim if succeeds {
+    every row: Row { not was_parsed(row) or is_taken_in(row, result, sites) }
+  }
+
   // Nor is one made up.
   claim before Catalog.add_rows(_, rows, _) {
-    every row in rows {
-      any Row.parse(_, _) returned parsed { parsed == row }
-    }
+    every row in rows { was_parsed(row) }
   }
 
   var catalog = Catalog.new(), batch = List<Row>(), lines = Lines.open(file)
   while lines.next() is some((line_number, line)) {
     invariant every Row.parse(_, _) returned row { catalog.accounts_for(row) or batch.has(row) }
+    invariant every row: Row {
+      not was_parsed(row) or is_taken_in(row, catalog, sites) or batch.has(row)
+    }
 
     row = Row.parse(line_number, line) catch _ {
       fail bad_line(file, line_number, "expected a name, a site and an address, with tabs between")
@@ -51,6 +57,18 @@ pub fn read_catalog(file: cli.File, sites: Sites) -> Catalog {
 
   catalog.add_rows(batch, sites)
   catalog
+}
+
+spec fn was_parsed(row: Row) -> Bool {
+  any Row.parse(_, _) returned parsed { parsed == row }
+}
+
+spec fn is_taken_in(row: Row, catalog: Catalog, sites: Sites) -> Bool {
+  any Urls.split(asked) returned splits {
+    any i, split in splits {
+      asked.get(i) == some(row.address) and catalog.reflects(row, split, sites)
+    }
+  }
 }
 
 // Each listing comes with the name of its site. A site's listing may be in several files.

@@ -1,7 +1,9 @@
 // Compares storage with the catalogs that were taken before and after it was listed.
-import ./catalogs { Catalog }
+import ./catalogs { Catalog, Row }
 import ./listings { Storage }
 import ./paths { Place }
+import ./sites { Sites }
+import ./urls { Parts }
 
 pub data Snapshots { before: Catalog, storage: Storage, after: Catalog }
 
@@ -14,6 +16,15 @@ pub spec fn Snapshots.is_lost(self, replica: Replica) -> Bool {
     and @after.lists(replica.name, replica.place)
     and @storage.listed_sites.has(replica.place.site)
     and not @storage.files.has(replica.place)
+}
+
+pub spec fn Snapshots.is_orphan(self, place: Place) -> Bool {
+  @storage.files.has(place)
+    and (every name: Text {
+      not @before.lists(name, place) and not @after.lists(name, place)
+    })
+    and not @before.doubted_sites.has(place.site)
+    and not @after.doubted_sites.has(place.site)
 }
 
 pub fn Snapshots.lost(self) -> Set<Replica> {
@@ -47,7 +58,9 @@ fn Snapshots.strays(self) -> List<Place> {
 }
 
 fn Snapshots.is_cataloged(self, place: Place) -> Bool {
-  @before.names.has(place) or @after.names.has(place)
+  claim result == any name: Text { @before.lists(name, place) or @after.lists(name, place) }
+
+  @before.has_file_at(place) or @after.has_file_at(place)
 }
 
 // Finds a listed path that neither catalog lists, but that has a cataloged file below it. That's a
@@ -81,13 +94,7 @@ pub fn Snapshots.is_doubted(self, site: Text) -> Bool {
 
 // Returns the files whose deletion is suggested.
 pub fn Snapshots.orphans(self) -> List<Place> {
-  claim every place: Place {
-    result.has(place)
-      == (@storage.files.has(place)
-        and not @before.names.has(place)
-        and not @after.names.has(place)
-        and not @is_doubted(place.site))
-  }
+  claim every place: Place { result.has(place) == @is_orphan(place) }
 
   // Deleting an orphan never takes a copy from any file, even one that's only just arrived.
   claim every place in result {
@@ -105,6 +112,18 @@ pub fn Snapshots.orphans(self) -> List<Place> {
   @strays().filter(place => not @is_doubted(place.site)).sorted()
 }
 
+// The file that a row of either catalog leads to is never suggested for deletion. If the row leads
+// nowhere, nor is anything at its site, or at a site whose host is in its address.
+pub proof fn Snapshots.spares(self, row: Row, split: Parts?, sites: Sites, place: Place) {
+  require @before.reflects(row, split, sites) or @after.reflects(row, split, sites)
+  require @is_orphan(place)
+  claim if sites.resolve(row.site, row.address, split) returns path {
+    place.site != row.site or place.path != path
+  } else {
+    place.site != row.site and not sites.has_host_in(place.site, row.address, split)
+  }
+}
+
 // Returns the files that would be orphans, except that an uninterpreted address may name them.
 pub fn Snapshots.unmatched(self) -> List<Place> {
   claim every place: Place {
@@ -119,14 +138,51 @@ pub fn Snapshots.unmatched(self) -> List<Place> {
 }
 
 // A copy that's in just one catalog was changing as storage was listed, so it may or may not show.
-pub fn Snapshots.arriving(self) -> List<Replica> { only_in(@after, @before, @storage.listed_sites) }
-pub fn Snapshots.leaving(self) -> List<Replica> { only_in(@before, @after, @storage.listed_sites) }
+pub fn Snapshots.arriving(self) -> List<Replica> {
+  claim every replica: Replica {
+    result.has(replica) == is_only_in(replica, @after, @before, @storage.listed_sites)
+  }
+
+  only_in(@after, @before, @storage.listed_sites)
+}
+
+pub fn Snapshots.leaving(self) -> List<Replica> {
+  claim every replica: Replica {
+    result.has(replica) == is_only_in(replica, @before, @after, @storage.listed_sites)
+  }
+
+  only_in(@before, @after, @storage.listed_sites)
+}
+
+spec fn is_only_in(replica: Replica, catalog: Catalog, other: Catalog, sites: Set<Text>) -> Bool {
+  sites.has(replica.place.site)
+    and catalog.lists(replica.name, replica.place)
+    and not other.lists(replica.name, replica.place)
+}
 
 fn only_in(catalog: Catalog, other: Catalog, sites: Set<Text>) -> List<Replica> {
+  claim every replica: Replica {
+    result.has(replica) == is_only_in(replica, catalog, other, sites)
+  }
+
   var replicas = List<Replica>()
   for place, names in catalog.names {
+    invariant every replica: Replica {
+      replicas.has(replica)
+        == (is_only_in(replica, catalog, other, sites) and not _rest.has(replica.place))
+    }
+
     if not sites.has(place.site) { continue }
-    for name in names {
+    spec earlier = replicas
+    for index, name in names {
+      invariant every replica: Replica {
+        replicas.has(replica)
+          == (earlier.has(replica)
+            or (replica.place == place
+              and names[..index].has(replica.name)
+              and not other.lists(replica.name, place)))
+      }
+
       if not other.lists(name, place) { replicas.push(Replica { place, name }) }
     }
   }
