@@ -88,6 +88,10 @@ pub fn read_storage(files: [(Text, cli.File)], sites: Sites) -> Storage {
     }
   }
 
+  claim if succeeds {
+    every place in result.files { result.listed_sites.has(place.site) }
+  }
+
   var storage = Storage {}
   for (site, file) in files {
     if not sites.has(site) {

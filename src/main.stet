@@ -5,7 +5,9 @@ import cli
 import io
 import printf
 import system
+import ./catalogs { Catalog }
 import ./inputs { BadInput }
+import ./paths { Place }
 import ./report { Tally }
 import ./snapshots { Snapshots }
 
@@ -22,6 +24,22 @@ data Options {
 Options is cli.Cli { listings as "--listing SITE=FILE" }
 
 fn read_snapshots(options: Options) -> Snapshots {
+  // Each catalog comes from its own option's file.
+  claim if succeeds {
+    was_read(result.before, options.before) and was_read(result.after, options.after)
+  }
+
+  // Deleting a folder would take its files with it, so no orphan has a known file below it.
+  claim if succeeds {
+    every orphan: Place, file: Place {
+      if result.is_orphan(orphan) and file.is_below(orphan) {
+        not result.storage.files.has(file)
+          and not result.before.names.has(file)
+          and not result.after.names.has(file)
+      }
+    }
+  }
+
   // With only one catalog, every transfer in progress would be called lost or an orphan.
   if io.is_same_file(options.before.path(), options.after.path()) {
     fail BadInput { message: "--before and --after are the same file" }
@@ -37,6 +55,12 @@ fn read_snapshots(options: Options) -> Snapshots {
   }
 
   snapshots
+}
+
+spec fn was_read(catalog: Catalog, file: cli.File) -> Bool {
+  any inputs.read_catalog(from, _) returned found {
+    identical(from, file) and identical(found, catalog)
+  }
 }
 
 fn print_report(snapshots: Snapshots) -> Tally {

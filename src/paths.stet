@@ -11,6 +11,10 @@ fn is_canonical(path: Str) -> Bool {
 pub data Place { site: Text, path: StoragePath }
 pub Place is Ordered
 
+pub spec fn Place.is_below(self, folder: Place) -> Bool {
+  @site == folder.site and @path.is_below(folder.path)
+}
+
 pub table Flaw   | message: Str {
   not_absolute   | "the path doesn't begin with a slash"
   dot_name       | "the path has a . or a .. in it"
