@@ -15,6 +15,10 @@ pub data Loss {
   has_uninterpreted_address: Bool,
 }
 
+pub spec fn Loss.is_total(self) -> Bool {
+  @surviving.is_empty() and @unchecked.is_empty() and not @has_uninterpreted_address
+}
+
 pub fn worst_first(snapshots: Snapshots) -> List<Loss> {
   // Every lost copy is reported, and nothing else is.
   claim every loss in result { snapshots.is_lost(loss.replica) }
@@ -25,7 +29,14 @@ pub fn worst_first(snapshots: Snapshots) -> List<Loss> {
   }
 
   claim every loss in result { counts_each_copy_once(loss, snapshots) }
+  claim every loss in result { notes_uninterpreted(loss, snapshots) }
   claim is_worst_first(result)
+
+  // Nobody is told to give up on a file that may still be somewhere, and one that's gone is said to
+  // be.
+  claim every loss in result { loss.is_total() == is_gone(loss.replica.name, snapshots) } by {
+    total_means_gone(loss, snapshots)
+  }
 
   ranked(assess_all(snapshots))
 }
@@ -41,13 +52,36 @@ spec fn counts_each_copy_once(loss: Loss, snapshots: Snapshots) -> Bool {
   }
 }
 
-// Files with no surviving copy come first, led by those with no unchecked copy either.
+// Every row that the later catalog has for this file led to a copy that's lost.
+pub spec fn is_gone(name: Text, snapshots: Snapshots) -> Bool {
+  (every place: Place {
+    if snapshots.after.lists(name, place) { snapshots.is_lost(Replica { place, name }) }
+  }) and every each in snapshots.after.uninterpreted { each.row.name != name }
+}
+
+proof fn total_means_gone(loss: Loss, snapshots: Snapshots) {
+  require counts_each_copy_once(loss, snapshots), notes_uninterpreted(loss, snapshots)
+  claim loss.is_total() == is_gone(loss.replica.name, snapshots)
+
+  if loss.surviving.keys().first() is some(place) { prove loss.surviving.has(place) }
+  if loss.unchecked.keys().first() is some(place) { prove loss.unchecked.has(place) }
+}
+
+spec fn notes_uninterpreted(loss: Loss, snapshots: Snapshots) -> Bool {
+  loss.has_uninterpreted_address
+    == any each in snapshots.after.uninterpreted { each.row.name == loss.replica.name }
+}
+
+// Files with no surviving copy come first, led by those with nothing else that could be one.
 spec fn is_worst_first(losses: [Loss]) -> Bool {
   every later in 0..losses.size {
     every earlier in 0..later {
       losses[earlier].surviving.size <= losses[later].surviving.size
         and if losses[earlier].surviving.size == losses[later].surviving.size {
           losses[earlier].unchecked.size <= losses[later].unchecked.size
+            and if losses[earlier].unchecked.size == losses[later].unchecked.size {
+              losses[earlier].has_uninterpreted_address <= losses[later].has_uninterpreted_address
+            }
         }
     }
   }
@@ -71,6 +105,7 @@ fn assess_all(snapshots: Snapshots) -> List<Loss> {
   }
 
   claim every loss in result { counts_each_copy_once(loss, snapshots) }
+  claim every loss in result { notes_uninterpreted(loss, snapshots) }
 
   lost = snapshots.lost().keys().sorted_by(replica => (replica.name[..], replica.place))
   places = snapshots.after.places_of(Set.of(lost.map(replica => replica.name)))
@@ -85,6 +120,7 @@ fn assess(
   snapshots: Snapshots,
 ) -> Loss {
   claim result.replica == replica
+  claim result.has_uninterpreted_address == unclear_names.has(replica.name)
   claim if every place: Place {
     places.has(place) == snapshots.after.lists(replica.name, place)
   } {

@@ -44,6 +44,9 @@ pub fn each_finding<E>(snapshots: Snapshots, emit: fn(Finding) fails E) {
 }
 
 fn what_is_left(loss: Loss) -> Text {
+  claim result.starts_with("no surviving copy") == loss.is_total()
+  claim result.starts_with("no copy seen") == (loss.surviving.is_empty() and not loss.is_total())
+
   var parts = List<Text>()
   if not loss.surviving.is_empty() {
     parts.push(copies(loss.surviving, "surviving"))
@@ -59,6 +62,8 @@ fn what_is_left(loss: Loss) -> Text {
 }
 
 fn copies(places: Set<Place>, adjective: Str) -> Text {
+  claim result.starts_with(decimal_with_commas(places.size) + [' '])
+
   count = places.size.with_noun("{adjective} copy", "{adjective} copies")
   names = places.keys().sorted().map(place => "{place.site}:{place.path}")
   "{count}: {names.join(", ")}"
