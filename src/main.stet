@@ -64,12 +64,7 @@ spec fn was_read(catalog: Catalog, file: cli.File) -> Bool {
 }
 
 fn print_report(snapshots: Snapshots) -> Tally {
-  var tally = Tally.new()
-  io.with_stdout(print => report.each_finding(snapshots, finding => {
-    tally.add(finding)
-    print(finding.line())
-  }))
-
+  tally = report.print(snapshots)
   for line in tally.summary(snapshots) { io.print_error(printf.replace_control_chars(line)) }
   tally
 }
@@ -79,6 +74,19 @@ fn report_error(exit_code: u8, message: Str) -> u8 {
 }
 
 fn main() -> u8 {
+  // The output is the report on the files that were read, and bad input gives none of it.
+  claim before report.print(given) {
+    last read_snapshots returned found and identical(found, given)
+  }
+
+  claim every report.print(_) returned tally {
+    io.printed() == report.lines_of(tally.findings)
+      and result == if any each in tally.findings { each.kind != :in_transit } { 1 } else { 0 }
+  }
+
+  claim if read_snapshots returned _ and not report.print returned _ { result == 3 }
+  claim if read_snapshots failed _ { result == 2 and io.printed() == [] }
+
   options = cli.read<Options>("rollcall") catch e { return cli.report(e) }
   snapshots = read_snapshots(options) catch e {
     return match e {

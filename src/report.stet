@@ -1,6 +1,7 @@
 // Words the findings, one to a line, and sums them up for each site.
+import io
 import printf
-import ./catalogs { Catalog }
+import ./catalogs { Catalog, Uninterpreted }
 import ./losses { Loss }
 import ./paths { Place }
 import ./snapshots { Replica, Snapshots }
@@ -24,23 +25,159 @@ fn Finding.at(kind: Kind, place: Place, name: Str, detail: Str) -> Finding {
 // A storage path has no control characters, so it's always printed exactly.
 pub fn Finding.line(self) -> Text {
   fields: [Str; 5] = [@kind.label, @site, @subject, @name, @detail]
-  fields.map(field => printf.replace_control_chars(field)).join("\t") + "\n"
+  fields.map(each => printf.replace_control_chars(each)).join("\t") + "\n"
 }
 
-pub fn each_finding<E>(snapshots: Snapshots, emit: fn(Finding) fails E) {
-  for loss in losses.worst_first(snapshots) {
-    emit(Finding.at(:lost, loss.replica.place, loss.replica.name, what_is_left(loss)))
-  }
+// No name can forge a field or a line, so a line begins with "orphan" only if it's an orphan's.
+pub proof fn Finding.has_five_fields(self) {
+  claim @line().bytes
+    == @kind.label.bytes
+      + ['\t']
+      + field(@site)
+      + ['\t']
+      + field(@subject)
+      + ['\t']
+      + field(@name)
+      + ['\t']
+      + field(@detail)
+      + ['\n']
+  claim @line().bytes.count_of('\t') == 4 and @line().bytes.count_of('\n') == 1
+}
 
-  for place in snapshots.orphans() { emit(Finding.at(:orphan, place, "-", "deletion suggested")) }
-  for place in snapshots.unmatched() {
-    emit(Finding.at(:unmatched, place, "-", "keep: an uninterpreted address may name it"))
-  }
+spec fn field(text: Str) -> [u8] { printf.replace_control_chars(text).bytes }
 
-  each_uninterpreted(snapshots.before, "before", emit)
-  each_uninterpreted(snapshots.after, "after", emit)
-  for replica in snapshots.arriving() { emit(in_transit(replica, "arriving", snapshots)) }
-  for replica in snapshots.leaving() { emit(in_transit(replica, "leaving", snapshots)) }
+// All that the report says, in order. Only claims and tests call this, and `print` has to match it.
+pub fn findings(snapshots: Snapshots) -> List<Finding> {
+  claim have_the_orphans(result, snapshots)
+  claim have_the_losses(result, snapshots)
+  claim have_the_uninterpreted(result, snapshots.before)
+  claim have_the_uninterpreted(result, snapshots.after)
+
+  // The losses lead, in their proved order. The proof of `print` needs the rest of the order too.
+  claim result
+    == losses.worst_first(snapshots).map(lost)
+      + snapshots.orphans().map(orphan)
+      + snapshots.unmatched().map(unmatched)
+      + snapshots.before.uninterpreted.map(entry => set_aside(entry, "before"))
+      + snapshots.after.uninterpreted.map(entry => set_aside(entry, "after"))
+      + snapshots.arriving().map(replica => in_transit(replica, "arriving", snapshots))
+      + snapshots.leaving().map(replica => in_transit(replica, "leaving", snapshots))
+
+  losses.worst_first(snapshots).map(lost)
+    + snapshots.orphans().map(orphan)
+    + snapshots.unmatched().map(unmatched)
+    + snapshots.before.uninterpreted.map(entry => set_aside(entry, "before"))
+    + snapshots.after.uninterpreted.map(entry => set_aside(entry, "after"))
+    + snapshots.arriving().map(replica => in_transit(replica, "arriving", snapshots))
+    + snapshots.leaving().map(replica => in_transit(replica, "leaving", snapshots))
+}
+
+// They suggest deleting the orphans, and nothing else.
+spec fn have_the_orphans(all: [Finding], snapshots: Snapshots) -> Bool {
+  (every place: Place {
+    if snapshots.is_orphan(place) {
+      any each in all { each.is_about(:orphan, place) }
+    }
+  })
+    and every each in all {
+      if each.kind == :orphan {
+        any place: Place { snapshots.is_orphan(place) and each.is_about(:orphan, place) }
+      }
+    }
+}
+
+// They have each lost copy and no other, and give up on a file just when it's gone.
+spec fn have_the_losses(all: [Finding], snapshots: Snapshots) -> Bool {
+  (every replica: Replica {
+    if snapshots.is_lost(replica) {
+      any each in all { each.is_loss_of(replica) }
+    }
+  })
+    and every each in all {
+      if each.kind == :lost {
+        (any replica: Replica { snapshots.is_lost(replica) and each.is_loss_of(replica) })
+          and each.detail.starts_with("no surviving copy") == losses.is_gone(each.name, snapshots)
+      }
+    }
+}
+
+spec fn have_the_uninterpreted(all: [Finding], catalog: Catalog) -> Bool {
+  every entry in catalog.uninterpreted {
+    any each in all {
+      each.kind == :uninterpreted
+        and each.subject == entry.row.address
+        and each.name == entry.row.name
+    }
+  }
+}
+
+spec fn Finding.is_loss_of(self, replica: Replica) -> Bool {
+  @is_about(:lost, replica.place) and @name == replica.name
+}
+
+spec fn Finding.is_about(self, kind: Kind, place: Place) -> Bool {
+  @kind == kind and @site == place.site and @subject == Text(place.path)
+}
+
+pub spec fn lines_of(all: [Finding]) -> [u8] { all.flat_map(finding => finding.line().bytes) }
+
+// Each finding is worded as it's printed, since there may be millions.
+pub fn print(snapshots: Snapshots) -> Tally {
+  claim if succeeds { result.findings == findings(snapshots) }
+  claim if succeeds { io.printed() == lines_of(result.findings) }
+
+  var tally = Tally.new()
+  print_each(losses.worst_first(snapshots), lost, edit tally)
+  prove io.printed() == lines_of(tally.findings)
+  print_each(snapshots.orphans(), orphan, edit tally)
+  prove io.printed() == lines_of(tally.findings)
+  print_each(snapshots.unmatched(), unmatched, edit tally)
+  prove io.printed() == lines_of(tally.findings)
+  print_each(snapshots.before.uninterpreted, entry => set_aside(entry, "before"), edit tally)
+  prove io.printed() == lines_of(tally.findings)
+  print_each(snapshots.after.uninterpreted, entry => set_aside(entry, "after"), edit tally)
+  prove io.printed() == lines_of(tally.findings)
+  print_each(
+    snapshots.arriving(),
+    replica => in_transit(replica, "arriving", snapshots),
+    edit tally,
+  )
+  prove io.printed() == lines_of(tally.findings)
+  print_each(snapshots.leaving(), replica => in_transit(replica, "leaving", snapshots), edit tally)
+  prove io.printed() == lines_of(tally.findings)
+  tally
+}
+
+fn print_each<T>(items: [T], word: fn(T) -> Finding, edit tally: Tally) {
+  claim if succeeds { io.printed() == lines_of(items.map(word)) }
+  claim if succeeds { tally.findings == old tally.findings + items.map(word) }
+
+  io.with_stdout(
+    add => for item in items {
+      finding = word(item)
+      tally.add(finding)
+      add(finding.line())
+    }
+  )
+}
+
+fn lost(loss: Loss) -> Finding {
+  claim result.is_loss_of(loss.replica)
+  claim result.detail.starts_with("no surviving copy") == loss.is_total()
+  claim result.detail.starts_with("no copy seen")
+    == (loss.surviving.is_empty() and not loss.is_total())
+
+  Finding.at(:lost, loss.replica.place, loss.replica.name, what_is_left(loss))
+}
+
+fn orphan(place: Place) -> Finding {
+  claim result.is_about(:orphan, place)
+
+  Finding.at(:orphan, place, "-", "deletion suggested")
+}
+
+fn unmatched(place: Place) -> Finding {
+  Finding.at(:unmatched, place, "-", "keep: an uninterpreted address may name it")
 }
 
 fn what_is_left(loss: Loss) -> Text {
@@ -69,18 +206,10 @@ fn copies(places: Set<Place>, adjective: Str) -> Text {
   "{count}: {names.join(", ")}"
 }
 
-fn each_uninterpreted<E>(catalog: Catalog, which: Str, emit: fn(Finding) fails E) {
-  for entry in catalog.uninterpreted {
-    row = entry.row
-    detail = "{which}, line {row.line_number}: {entry.problem.message()}"
-    emit(Finding {
-      kind: :uninterpreted,
-      site: row.site,
-      subject: row.address,
-      name: row.name,
-      detail,
-    })
-  }
+fn set_aside(entry: Uninterpreted, which: Str) -> Finding {
+  row = entry.row
+  detail = "{which}, line {row.line_number}: {entry.problem.message()}"
+  Finding { kind: :uninterpreted, site: row.site, subject: row.address, name: row.name, detail }
 }
 
 fn in_transit(replica: Replica, direction: Str, snapshots: Snapshots) -> Finding {
@@ -88,11 +217,27 @@ fn in_transit(replica: Replica, direction: Str, snapshots: Snapshots) -> Finding
   Finding.at(:in_transit, replica.place, replica.name, "{direction}, {state} the listing")
 }
 
-pub type Tally { counts: Map<(Text, Kind), Int> = Map() }
+pub type Tally {
+  counts: Map<(Text, Kind), Int> = Map(),
+  pub readonly findings: ProofOnly<List<Finding>> = proof_only([]),
+}
+  claim every each in @findings { @counts.has((each.site, each.kind)) }
+  claim every key, _ in @counts {
+    any each in @findings { each.kind == key.1 }
+  }
 
-pub fn Tally.new() -> Tally { Tally {} }
-pub fn Tally.add(edit self, finding: Finding) { @counts.increment((finding.site, finding.kind)) }
-pub fn Tally.needs_attention(self) -> Bool { @counts.any(((_, kind), _) => kind.needs_attention) }
+fn Tally.new() -> Tally { Tally {} }
+
+fn Tally.add(edit self, finding: Finding) {
+  @counts.increment((finding.site, finding.kind))
+  @findings = proof_only(@findings + [finding])
+}
+
+pub fn Tally.needs_attention(self) -> Bool {
+  claim result == any each in @findings { each.kind != :in_transit }
+
+  @counts.any(((_, kind), _) => kind.needs_attention)
+}
 
 // Returns a line for each listed site.
 pub fn Tally.summary(self, snapshots: Snapshots) -> List<Text> {

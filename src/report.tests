@@ -5,21 +5,15 @@ fn snapshots_of(before: [Text], files: [Text], after: [Text]) -> Snapshots {
   Snapshots { before: catalog_of(before), storage, after: catalog_of(after) }
 }
 
-fn findings_of(snapshots: Snapshots) -> List<Finding> {
-  var findings = List<Finding>()
-  each_finding(snapshots, finding => findings.push(finding))
-  findings
-}
-
 fn tally_of(snapshots: Snapshots) -> Tally {
   var tally = Tally.new()
-  each_finding(snapshots, finding => tally.add(finding))
+  for finding in findings(snapshots) { tally.add(finding) }
   tally
 }
 
 fn detail_of_loss(other_rows: [Text], files: [Text]) -> Text {
   rows = ["a RAL gsiftp://ral.example/a"] + other_rows
-  findings_of(snapshots_of(rows, files, rows))[0].detail
+  findings(snapshots_of(rows, files, rows))[0].detail
 }
 
 test "a loss says what's left, and says that nothing is only when that's known" {
@@ -34,8 +28,8 @@ test "a loss says what's left, and says that nothing is only when that's known" 
 }
 
 test "a catalog can't put control characters in the report" {
-  findings = findings_of(snapshots_of(["a\x1b CERN root://eos.example//eos/a?\r"], [], []))
-  expect findings[0].line()
+  all = findings(snapshots_of(["a\x1b CERN root://eos.example//eos/a?\r"], [], []))
+  expect all[0].line()
     == "uninterpreted\tCERN\troot://eos.example//eos/a?\u{fffd}\ta\u{fffd}\t"
       + "before, line 1: it isn't a plain protocol://host:port/path?query\n"
 }
@@ -46,7 +40,7 @@ test "transfers alone need no attention" {
     ["RAL /ceph/b"],
     ["b RAL gsiftp://ral.example/b"],
   )
-  expect findings_of(snapshots).map(finding => finding.line()) == [
+  expect findings(snapshots).map(finding => finding.line()) == [
     "in-transit\tRAL\t/ceph/b\tb\tarriving, in the listing\n",
     "in-transit\tRAL\t/ceph/a\ta\tleaving, not in the listing\n",
   ]
