@@ -1,7 +1,7 @@
 // These tests run the real main, and the real Python, on a simulated machine.
 import server/scenarios { CommandResult, run_command, start_command, write_file }
 import ./grid
-import ./model { World }
+import ./model { Damage, File, Filing, Folder, Leaves, Style, World }
 
 const arguments = "--rules rules --before before --listing CERN=cern --after after"
 const row = "a\tCERN\troot://eos.example//eos/a\n"
@@ -149,37 +149,56 @@ test "a reader that goes away ends the tool with 141" with scenarios {
 }
 
 fn run_in(world: World) -> CommandResult {
+  write_file("rules", world.rules())
   write_file("before", world.catalog(:before))
   write_file("after", world.catalog(:after))
   write_file("cern", world.listing("CERN"))
   write_file("ral", world.listing("RAL"))
-  run_command("{arguments} --listing RAL=ral")
+  write_file("ppd", world.listing("PPD"))
+  run_command("{arguments} --listing RAL=ral --listing PPD=ppd")
 }
 
-fn column(line: Str, index: Int) -> Str { line.split('\t').get(index) else panic("a short line") }
+// The model doesn't say why an address is uninterpreted.
+fn without_reason(line: Str) -> Text {
+  if not line.starts_with("uninterpreted\t") { return line }
+  (start, some(detail)) = line.cut_last('\t') else panic("a short line")
+  "{start}\t{detail.cut(':').0}"
+}
+
+fn expect_the_models_report(world: World) {
+  run = run_in(world)
+  lines = run.stdout.lines()
+  expect lines.map(without_reason).join("\n") == world.findings().join("\n")
+  expect run.stderr == world.summary()
+  expect run.exit_code == if lines.all(line => line.starts_with("in-transit\t")) { 0 } else { 1 }
+}
 
 test "the report matches the model" (generated: World) with scenarios {
-  world = each(generated, generated.with_more_losses())
-  with_tool(() => {
-    run = run_in(world)
-    lines = run.stdout.lines()
-    expect lines.filter(line => column(line, 0) != "uninterpreted").join("\n")
-      == world.findings().join("\n")
-    expect lines
-        .filter(line => column(line, 0) == "uninterpreted")
-        .map(line => column(line, 2))
-        .join("\n")
-      == world.uninterpreted_addresses().join("\n")
-    expect run.exit_code == if lines.all(line => column(line, 0) == "in-transit") { 0 } else { 1 }
-  })
+  world = each(generated, generated.with_more_losses(), generated.with_one_entry())
+  with_tool(() => expect_the_models_report(world))
 }
 
-test "no file that a catalog means is suggested for deletion, however it's spelled" (world: World)
-    with scenarios {
+test "no odd character makes one file pass for another" with scenarios {
+  leaves = each(Leaves.all)
+  style = each(Style.plain, :other_protocol, :decorated)
+  files = Folder.all.map(folder => File { folder, is_second: true })
+  with_tool(() => expect_the_models_report(World.of(files, style, leaves)))
+}
+
+test "each kind of damage puts the right sites in doubt" with scenarios {
+  file = File { folder: each(Folder.eos, :pnfs, :ceph2), is_second: false }
+  style = Style.damaged(each(Damage.all), each(Filing.all))
+  with_tool(() => expect_the_models_report(World.of([file], style, :plain)))
+}
+
+test "no file that a catalog means is suggested for deletion, however it's spelled" (
+  generated: World,
+) with scenarios {
+  world = each(generated, generated.with_one_entry())
   with_tool(() => {
     stdout = run_in(world).stdout
     for entry in world.entries {
-      expect not stdout.contains("orphan\t{entry.file.site}\t{entry.file.path}\t")
+      expect not stdout.contains("orphan\t{entry.file.site()}\t{world.path(entry.file)}\t")
     }
   })
 }

@@ -1,21 +1,84 @@
 // A slow and obvious model of SPEC.md. It starts from where each file really is and spells an
 // address for it, so it never parses one, and it calls nothing of the program's.
 
-// There are few of each, so that generated rows often overlap. DESY is never listed.
-pub type Name = a | b | c
-pub type Style = plain | other_protocol | decorated | unclear | misfiled
-pub type Timing = both | before | after
-
-pub table File | site: Str | path: Str | leaf: Str {
-  cern_x       | "CERN"    | "/eos/x"  | "x"
-  cern_y       | "CERN"    | "/eos/y"  | "y"
-  desy_x       | "DESY"    | "/pnfs/x" | "x"
-  ral_x        | "RAL"     | "/ceph/x" | "x"
-  ral_y        | "RAL"     | "/ceph/y" | "y"
+// RAL and PPD share a host, and one of its doors. CERN's tape is nested in its disk's prefixes.
+table Site | label: Str | host: Str      | is_listed: Bool | neighbor: Str {
+  cern     | "CERN"     | "eos.example"  | true            | "DESY"
+  desy     | "DESY"     | "desy.example" | false           | "RAL"
+  ppd      | "PPD"      | "ral.example"  | true            | "RAL"
+  ral      | "RAL"      | "ral.example"  | true            | "PPD"
 }
 
+table Rule  | site: Site | prefix: Str                          | folder: Str {
+  cern_root | :cern      | "root://eos.example//eos/"           | "/eos"
+  cern_dav  | :cern      | "davs://eos.example:8444/dav/"       | "/eos"
+  cern_srm  | :cern      | "srm://srm.example/srm/v2?SFN=/eos/" | "/eos"
+  tape_root | :cern      | "root://eos.example//eos/tape/"      | "/castor"
+  tape_dav  | :cern      | "davs://eos.example:8444/dav/tape"   | "/castor/"
+  tape_srm  | :cern      | "srm://srm.example/castor/"          | "/castor"
+  desy_root | :desy      | "root://desy.example//store/"        | "/pnfs"
+  ppd_root  | :ppd       | "root://ral.example//ceph2/"         | "/ceph2"
+  ppd_ftp   | :ppd       | "gsiftp://ral.example:2812/"         | "/ceph2"
+  ral_ftp   | :ral       | "gsiftp://ral.example/"              | "/ceph"
+  ral_root  | :ral       | "root://ral.example//ceph/"          | "/ceph"
+}
+
+// There are few names and files, so that generated rows often overlap.
+pub table Name | written: Str | printed: Str {
+  a            | "a"          | "a"
+  b            | "a é%41 "    | "a é%41 "
+  c            | "c\x1b\r"    | "c\u{fffd}\u{fffd}"
+}
+
+pub table Folder | site: Site | path: Str {
+  eos            | :cern      | "/eos"
+  ceph           | :ral       | "/ceph"
+  pnfs           | :desy      | "/pnfs"
+  tape           | :cern      | "/castor"
+  ceph2          | :ppd       | "/ceph2"
+  beside_tape    | :cern      | "/eos/tape2"
+}
+
+// Each folder has two files. A careless reading of an address would take one for the other.
+pub table Leaves | first: Str  | second: Str {
+  plain          | "x"         | "y"
+  letter_case    | "x"         | "X"
+  escape         | "a b"       | "a%20b"
+  plus           | "a b"       | "a+b"
+  question_mark  | "x"         | "x?y"
+  hash           | "x"         | "x#y"
+  ampersand      | "x"         | "x&y"
+  semicolon      | "x"         | "x;y"
+  accent         | "\u{e9}"    | "e\u{301}"
+  subfolder      | "d/x"       | "d%2Fx"
+  dots           | ".x"        | "..x"
+  blank          | "x"         | " x"
+  punctuation    | "a:b@c=\\d" | "100%"
+}
+
+pub data File { folder: Folder, is_second: Bool }
+
+pub type Style =
+  | plain
+  | other_protocol
+  | decorated
+  | unclear
+  | misfiled
+  | damaged(Damage, Filing)
+  | nonsense
+
+pub type Damage = intact | bad_port | no_protocol | one_slash | proxied
+pub type Filing = neighbor | own_site | unknown_site
+pub type Timing = both | before | after
+
 pub data Entry { name: Name, file: File, timing: Timing, style_before: Style, style_after: Style }
-pub data World { entries: List<Entry>, stored: List<File> }
+
+pub data World {
+  entries: List<Entry>,
+  stored: List<File>,
+  leaves: Leaves,
+  has_reversed_rules: Bool,
+}
 
 // Losses are rare in a generated world. This one also has each file in both catalogs, under
 // addresses that can be interpreted, wherever an entry mentions it.
@@ -24,82 +87,188 @@ pub fn World.with_more_losses(self) -> World {
     Entry { ..entry, timing: :both, style_before: :plain, style_after: :decorated }
   })
 
-  World { entries: @entries + settled, stored: @stored }
+  World { ..self, entries: @entries + settled }
 }
 
-data Line { name: Name, file: File, style: Style }
-
-table prefix(site: Str, style: Style) -> Str {
-  "CERN" | :other_protocol => "srm://srm.example:8443/srm/managerv2?SFN=/eos/"
-  "CERN" | :decorated      => "DAVS://EOS.example:8444//d%61v//"
-  "CERN" | :unclear        => "root://eos.example/eos/"
-  "CERN" | _               => "root://eos.example//eos/"
-  "DESY" | :decorated      => "root://desy.example.:1094///store/"
-  "DESY" | :unclear        => "root://desy.example//store/?name="
-  "DESY" | _               => "root://desy.example//store/"
-  _      | :decorated      => "gsiftp://ral.example:2811//"
-  _      | :unclear        => "gsiftp://ral.example/sub/../"
-  _      | _               => "gsiftp://ral.example/"
+// With many entries, every site is soon in doubt. This shows just what one entry puts in doubt.
+pub fn World.with_one_entry(self) -> World {
+  World { ..self, entries: copy @entries.first_items(1), stored: @files() }
 }
 
-fn Line.is_understood(self) -> Bool { @style is not :unclear | :misfiled }
-fn Line.address(self) -> Text { "{prefix(@file.site, @style)}{@file.leaf}" }
+// Returns a world where storage is full, and both catalogs have just these files, in one style.
+pub fn World.of(files: [File], style: Style, leaves: Leaves) -> World {
+  entries = files.map(file => Entry {
+    name: :a,
+    file,
+    timing: :both,
+    style_before: style,
+    style_after: style,
+  })
+
+  world = World { entries, stored: [], leaves, has_reversed_rules: false }
+  World { ..world, stored: world.files() }
+}
+
+pub fn World.rules(self) -> Text {
+  var rules = copy Rule.all[..]
+  if @has_reversed_rules { rules.reverse() }
+  sites = Site.all.map(site => {
+    written = rules
+      .filter(rule => rule.site == site)
+      .map(rule => "\{\"prefix\": \"{rule.prefix}\", \"folder\": \"{rule.folder}\"}")
+    "\"{site.label}\": \{\"ignored_parameters\": [\"svcClass\"], \"rules\": [{written.join(",")}]}"
+  })
+
+  "\{{sites.join(",")}}"
+}
+
+pub fn File.site(self) -> Str { @folder.site.label }
+
+fn World.leaf(self, file: File) -> Str {
+  if file.is_second { @leaves.second } else { @leaves.first }
+}
+
+pub fn World.path(self, file: File) -> Text { "{file.folder.path}/{@leaf(file)}" }
+
+fn World.files(self) -> List<File> {
+  Folder.all
+    .flat_map(folder => [File { folder, is_second: false }, File { folder, is_second: true }])
+    .sorted_by(file => (Text(file.site()), @path(file)))
+}
+
+table prefix(folder: Folder, style: Style) -> Str {
+  :eos         | :other_protocol => "srm://srm.example:8443/srm/managerv2?SFN=/eos/"
+  :eos         | :decorated      => "DAVS://EOS.example:8444//d%61v//"
+  :eos         | :unclear        => "root://eos.example/eos/"
+  :eos         | _               => "root://eos.example//eos/"
+  :tape        | :other_protocol => "srm://srm.example/srm/v2?svcClass=t0&SFN=/castor/"
+  :tape        | :decorated      => "davs://eos.example:8444/dav//t%61pe/"
+  :tape        | :unclear        => "root://eos.example//eos/./tape/"
+  :tape        | _               => "root://eos.example//eos/tape/"
+  :beside_tape | :other_protocol => "srm://srm.example/eos/tape2/"
+  :beside_tape | :decorated      => "davs://eos.example.:8444/dav/tape2/"
+  :beside_tape | :unclear        => "davs://eos.example:8444/dav/tape2%2F"
+  :beside_tape | _               => "root://eos.example//eos/tape2/"
+  :pnfs        | :decorated      => "root://desy.example.:1094///store/"
+  :pnfs        | :unclear        => "root://desy.example//store/?name="
+  :pnfs        | _               => "root://desy.example//store/"
+  :ceph        | :other_protocol => "root://ral.example//ceph/"
+  :ceph        | :decorated      => "gsiftp://ral.example:2811//"
+  :ceph        | :unclear        => "gsiftp://ral.example/sub/../"
+  :ceph        | _               => "gsiftp://ral.example/"
+  :ceph2       | :decorated      => "gsiftp://RAL.example:2812//"
+  :ceph2       | :unclear        => "root://user@ral.example//ceph2/"
+  :ceph2       | _               => "root://ral.example//ceph2/"
+}
+
+data Line { name: Name, file: File, leaf: Text, style: Style }
+
+fn Line.prefix(self) -> Str { prefix(@file.folder, @style) }
+
+fn Line.has_escapes(self) -> Bool {
+  @prefix().lower_ascii().starts_with("davs:") or @prefix().starts_with("gsiftp:")
+}
+
+fn Line.damage(self) -> Damage {
+  if @style is :damaged(damage, _) { damage } else { :intact }
+}
+
+fn Line.address(self) -> Text {
+  names =
+    @leaf.split('/').map(name => if @has_escapes() { name.percent_encode() } else { Text(name) })
+  address = @prefix() + names.join("/")
+  match @damage() {
+    _ if @style == :nonsense => "n/a"
+    _ if @style == :decorated => "{address}?svcClass=t0"
+    :intact => address
+    :bad_port => address.replace(".example", ".example:x")
+    :no_protocol => address.cut_text("://").1 else panic("each prefix has a protocol")
+    :one_slash => address.replace("://", ":/")
+    :proxied => "root://proxy.example//{address}"
+  }
+}
 
 // A misfiled line names a site that its file isn't at.
 fn Line.named_site(self) -> Str {
-  if @style != :misfiled { @file.site } else if @file.site == "DESY" { "RAL" } else { "DESY" }
+  match @style {
+    :misfiled => if @file.site() == "DESY" { "RAL" } else { "DESY" }
+    :damaged(_, :neighbor) => @file.folder.site.neighbor
+    :damaged(_, :unknown_site) => "FNAL"
+    else => @file.site()
+  }
+}
+
+// A protocol with no escapes has no safe way to write some characters.
+fn Line.is_understood(self) -> Bool {
+  reserved = if @prefix().has('?') { "%?#&" } else { "%?#" }
+  @style is not :unclear | :nonsense
+    and @damage() == :intact
+    and @named_site() == @file.site()
+    and (@has_escapes() or not reserved.bytes.any(byte => @leaf.bytes.has(byte)))
+}
+
+fn Line.doubts(self, site: Site) -> Bool {
+  has_host = @style != :nonsense and site.host == @file.folder.site.host
+  is_anywhere = @named_site() == "FNAL" and @damage() != :intact
+  not @is_understood() and (@named_site() == site.label or has_host or is_anywhere)
 }
 
 fn World.lines(self, timing: Timing) -> List<Line> {
   @entries.filter(entry => entry.timing == :both or entry.timing == timing).map(entry => {
     style = if timing == :before { entry.style_before } else { entry.style_after }
-    Line { name: entry.name, file: entry.file, style }
+    Line { name: entry.name, file: entry.file, leaf: @leaf(entry.file), style }
   })
 }
 
 pub fn World.catalog(self, timing: Timing) -> Text {
-  @lines(timing).map(line => "{line.name.name}\t{line.named_site()}\t{line.address()}\n").join("")
+  @lines(timing)
+    .map(line => "{line.name.written}\t{line.named_site()}\t{line.address()}\n")
+    .join("")
 }
 
 pub fn World.listing(self, site: Str) -> Text {
-  @stored.filter(file => file.site == site).map(file => "{file.path}\n").join("")
+  @stored.filter(file => file.site() == site).map(file => "{@path(file)}\n").join("")
 }
 
 fn World.lists(self, timing: Timing, name: Name, file: File) -> Bool {
-  @lines(timing).any(line => line.is_understood() and line.name == name and line.file == file)
+  @lines(timing).any(line => line.name == name and line.file == file and line.is_understood())
 }
 
-fn World.is_seen(self, file: File) -> Bool { file.site != "DESY" and @stored.has(file) }
+fn World.is_seen(self, file: File) -> Bool { file.folder.site.is_listed and @stored.has(file) }
 
 fn World.is_lost(self, name: Name, file: File) -> Bool {
-  file.site != "DESY"
+  file.folder.site.is_listed
     and not @is_seen(file)
     and @lists(:before, name, file)
     and @lists(:after, name, file)
 }
 
-fn copies(files: [File], adjective: Str) -> List<Text> {
+fn World.is_doubted(self, site: Site) -> Bool {
+  (@lines(:before) + @lines(:after)).any(line => line.doubts(site))
+}
+
+fn World.copies(self, files: [File], adjective: Str) -> List<Text> {
   if files.is_empty() { return [] }
-  places = files.map(file => "{file.site}:{file.path}").join(", ")
+  places = files.map(file => "{file.site()}:{@path(file)}").join(", ")
   ["{files.size} {adjective} {if files.size == 1 { "copy" } else { "copies" }}: {places}"]
 }
 
 fn World.losses(self) -> List<Text> {
   var losses = List<((Int, Int, Bool), Text)>()
   for name in Name.all {
-    others = File.all.filter(file => @lists(:after, name, file) and not @is_lost(name, file))
+    others = @files().filter(file => @lists(:after, name, file) and not @is_lost(name, file))
     seen = others.filter(file => @is_seen(file))
     unchecked = others.filter(file => not @is_seen(file))
     is_unclear = @lines(:after).any(line => line.name == name and not line.is_understood())
 
-    var notes = copies(seen, "surviving") + copies(unchecked, "unchecked")
+    var notes = @copies(seen, "surviving") + @copies(unchecked, "unchecked")
     if is_unclear { notes.push("it also has an uninterpreted address") }
     if seen.is_empty() {
       notes.insert(0, if notes.is_empty() { "no surviving copy" } else { "no copy seen" })
     }
 
-    for file in File.all.filter(file => @is_lost(name, file)) {
-      line = "lost\t{file.site}\t{file.path}\t{name.name}\t{notes.join("; ")}"
+    for file in @files().filter(file => @is_lost(name, file)) {
+      line = "lost\t{file.site()}\t{@path(file)}\t{name.printed}\t{notes.join("; ")}"
       losses.push(((seen.size, unchecked.size, is_unclear), line))
     }
   }
@@ -107,21 +276,30 @@ fn World.losses(self) -> List<Text> {
   losses.sorted_by(loss => loss.0).map(loss => loss.1)
 }
 
-// Returns the report's lines, without those for uninterpreted addresses.
+fn World.uninterpreted(self, timing: Timing) -> List<Text> {
+  var found = List<Text>()
+  for index, line in @lines(timing) {
+    if line.is_understood() { continue }
+    source = "{timing.name}, line {index + 1}"
+    found.push(
+      "uninterpreted\t{line.named_site()}\t{line.address()}\t{line.name.printed}\t{source}"
+    )
+  }
+
+  found
+}
+
+// Returns the report's lines, without the reasons why addresses are uninterpreted.
 pub fn World.findings(self) -> List<Text> {
   lines = @lines(:before) + @lines(:after)
   var orphans = List<Text>()
   var unmatched = List<Text>()
   var arriving = List<Text>()
   var leaving = List<Text>()
-  for file in File.all.filter(file => file.site != "DESY") {
-    place = "{file.site}\t{file.path}"
-    if @is_seen(file) and not lines.any(line => line.is_understood() and line.file == file) {
-      is_doubted = lines.any(line => {
-        not line.is_understood() and (line.file.site == file.site or line.named_site() == file.site)
-      })
-
-      if is_doubted {
+  for file in @files().filter(file => file.folder.site.is_listed) {
+    place = "{file.site()}\t{@path(file)}"
+    if @is_seen(file) and not lines.any(line => line.file == file and line.is_understood()) {
+      if @is_doubted(file.folder.site) {
         unmatched.push("unmatched\t{place}\t-\tkeep: an uninterpreted address may name it")
       } else {
         orphans.push("orphan\t{place}\t-\tdeletion suggested")
@@ -131,18 +309,27 @@ pub fn World.findings(self) -> List<Text> {
     state = if @is_seen(file) { "in the listing" } else { "not in the listing" }
     for name in Name.all {
       match (@lists(:before, name, file), @lists(:after, name, file)) {
-        (false, true) => arriving.push("in-transit\t{place}\t{name.name}\tarriving, {state}")
-        (true, false) => leaving.push("in-transit\t{place}\t{name.name}\tleaving, {state}")
+        (false, true) => arriving.push("in-transit\t{place}\t{name.printed}\tarriving, {state}")
+        (true, false) => leaving.push("in-transit\t{place}\t{name.printed}\tleaving, {state}")
         else => {}
       }
     }
   }
 
-  @losses() + orphans + unmatched + arriving + leaving
+  uninterpreted = @uninterpreted(:before) + @uninterpreted(:after)
+  @losses() + orphans + unmatched + uninterpreted + arriving + leaving
 }
 
-pub fn World.uninterpreted_addresses(self) -> List<Text> {
-  (@lines(:before) + @lines(:after))
-    .filter(line => not line.is_understood())
-    .map(line => line.address())
+pub fn World.summary(self) -> Text {
+  findings = @findings()
+  lines = Site.all.filter(site => site.is_listed).map(site => {
+    counts = ["lost", "orphan", "unmatched", "uninterpreted", "in-transit"].map(kind => {
+      "{findings.count(line => line.starts_with("{kind}\t{site.label}\t"))} {kind}"
+    })
+
+    note = "; no deletions are suggested, since an uninterpreted address may be here"
+    "{site.label}: {counts.join(", ")}{if @is_doubted(site) { note } else { "" }}\n"
+  })
+
+  lines.join("")
 }
