@@ -12,6 +12,36 @@ test "the case of a host, its final dot and a default port make no difference" {
 
 test "another port is another door" { expect read("root://se:1095//a").door.port == 1095 }
 
+// The claims take these facts from the table of protocols, so only this can catch a slip in it.
+test "each protocol has its own default port, escapes and meaning of one slash" {
+  (scheme, port, decodes, is_relative) = each(
+    ("root", 1094, false, true),
+    ("roots", 1094, false, true),
+    ("xroot", 1094, false, true),
+    ("xroots", 1094, false, true),
+    ("srm", 8443, false, false),
+    ("gsiftp", 2811, true, false),
+    ("http", 80, true, false),
+    ("https", 443, true, false),
+    ("dav", 80, true, false),
+    ("davs", 443, true, false),
+    ("dcap", 22125, false, false),
+    ("gsidcap", 22128, false, false),
+  )
+
+  expect read("{scheme}://se/a") == read("{scheme}://se:{port}/a")
+  expect read("{scheme}://se/a").door.is_relative == is_relative
+  if decodes {
+    expect read("{scheme}://se/%61").path == "/a"
+  } else {
+    expect read("{scheme}://se/%61") fails :unclear_escape
+  }
+
+  if scheme != "srm" {
+    expect read("{scheme}://se/a?SFN=/b") fails :unknown_parameter("SFN")
+  }
+}
+
 test "a doubled slash after the host matters only in XRootD" {
   expect read("root://se/a").door.is_relative
   expect read("davs://se//a") == read("davs://se/a")

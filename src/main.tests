@@ -78,6 +78,16 @@ fn run_with(name: Str, contents: [u8]) -> CommandResult {
   run_command(arguments)
 }
 
+test "a line is read as it is, with no comments and no trimming" with scenarios {
+  name = each("#a", " a", "\u{feff}a")
+  with_tool(() => {
+    rows = "{row}{name}\tCERN\troot://eos.example//eos/b\n"
+    write_file("before", rows)
+    expect run_with("after", rows).stdout == "lost\tCERN\t/eos/b\t{name}\tno surviving copy\n"
+    expect run_with("cern", "/eos/a \n") == refusal("cern: line 1: the path ends with a blank")
+  })
+}
+
 test "a damaged catalog gives no report at all" with scenarios {
   name = each("before", "after")
   with_tool(() => {

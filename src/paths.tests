@@ -1,3 +1,5 @@
+import printf
+
 expect StoragePath.read("//data///run 1//a.root") == "/data/run 1/a.root"
 expect StoragePath.read("/data/") == "/data"
 expect StoragePath.read("/") == ""
@@ -21,3 +23,11 @@ expect StoragePath("/store/a").moved("/store", "") == "/a"
 expect StoragePath("/data/a").parent() == StoragePath("/data")
 expect StoragePath("/data").parent() == StoragePath("")
 expect StoragePath("").parent() is none
+
+// Otherwise an orphan's line could name some other file.
+test "a path that's accepted is printed exactly" (name: Text, char: Char) {
+  path = StoragePath.read("/{name}{char}/a") catch _ { return }
+  expect printf.replace_control_chars(Text(path)) == Text(path)
+}
+
+expect StoragePath.read("/a{each("\x7f", "\u{85}", "\u{2028}", "\u{202e}")}b") fails :unprintable

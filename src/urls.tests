@@ -40,3 +40,15 @@ test "whatever the split drops is noticed" {
 }
 
 test "any text gets an answer" (address: Text) { expect Urls.split([address]).size == 1 }
+
+test "the parts spell no address that differs from theirs in one place" {
+  address = "root://h:1//a?b#c"
+  at = each(0..address.size)
+  (start, end) = (address[..at], address[at + 1..])
+  expect not parts_of(address)
+    .spell(each("{start}x{end}", "{start}{end}", "{start}x{address[at..]}"))
+}
+
+test "the case of a path or a query matters" {
+  expect not parts_of("root://h//a?b").spell(each("root://h//A?b", "root://h//a?B"))
+}

@@ -36,3 +36,9 @@ diff expected out
 expect_exit 2 --after missing > out
 test ! -s out
 grep -qF 'no such file or folder' err
+
+# A report that couldn't be written mustn't pass for a whole one.
+if [ -w /dev/full ]; then
+  expect_exit 3 --after after.tsv > /dev/full
+  grep -qF 'the report is incomplete' err
+fi
