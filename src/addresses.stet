@@ -181,7 +181,6 @@ fn written_path(family: Family, parts: Parts, ignored_parameters: [Text]) -> Str
   for parameter in parts.query.split('&') {
     invariant done + _rest.remaining() == parameters
     invariant are_understood(family, done, ignored_parameters)
-    invariant (file_name is none) == (done.count(each => names_file(family, each)) == 0)
     invariant match file_name {
       some(value) => named_file(family, done) == some(value.bytes)
       none => named_file(family, done) is none

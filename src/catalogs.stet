@@ -46,7 +46,6 @@ pub fn Catalog.lists(self, name: Text, place: Place) -> Bool {
 pub fn Catalog.has_file_at(self, place: Place) -> Bool {
   claim result == any name: Text { @lists(name, place) }
 
-  prove if @names.get(place) is some(names) { @lists(names[0], place) }
   @names.has(place)
 }
 
@@ -112,13 +111,7 @@ fn Catalog.add_split_rows(edit self, rows: [Row], splits: [Parts?], sites: Sites
   claim every row in rows { @accounts_for(row) }
   claim @keeps_all_of(old self)
 
-  for index, row in rows {
-    invariant @extends(old self, rows[..index], splits, sites)
-    invariant every done in rows[..index] { @accounts_for(done) }
-    invariant @keeps_all_of(old self)
-
-    @add_row(row, splits[index], sites)
-  }
+  for index, row in rows { @add_row(row, splits[index], sites) }
 }
 
 pub spec fn Catalog.extends(

@@ -62,9 +62,6 @@ pub spec fn is_gone(name: Text, snapshots: Snapshots) -> Bool {
 proof fn total_means_gone(loss: Loss, snapshots: Snapshots) {
   require counts_each_copy_once(loss, snapshots), notes_uninterpreted(loss, snapshots)
   claim loss.is_total() == is_gone(loss.replica.name, snapshots)
-
-  if loss.surviving.keys().first() is some(place) { prove loss.surviving.has(place) }
-  if loss.unchecked.keys().first() is some(place) { prove loss.unchecked.has(place) }
 }
 
 spec fn notes_uninterpreted(loss: Loss, snapshots: Snapshots) -> Bool {

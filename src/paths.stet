@@ -67,13 +67,8 @@ pub proof fn slashes_merge(single: Str, doubled: Str, start: [u8], end: [u8]) {
     other == path
   }
 
-  parts_join(start, '/', end)
   parts_join(start, '/', ['/'] + end)
-  parts_join([], '/', end)
-  prove doubled.bytes == start + ['/'] + (['/'] + end)
-  prove doubled.parts('/') == start.parts('/') + ([[]] + end.parts('/'))
   prove joined(single.parts('/')) == joined(start.parts('/')) + joined(end.parts('/'))
-  prove joined(doubled.parts('/')) == joined(start.parts('/')) + joined(end.parts('/'))
 }
 
 // Compares whole names, so /data2/a isn't inside /data. Nor is a folder inside itself.

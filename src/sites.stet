@@ -162,9 +162,7 @@ fn Site.closest_rule(self, location: Location) -> read Rule? {
   claim is_choice(result, @rules, location)
 
   var best: read Rule? = none
-  for index, rule in @rules {
-    invariant is_choice(best, @rules[..index], location)
-
+  for rule in @rules {
     if rule.door != location.door or not location.path.is_inside(rule.prefix) { continue }
     if best is some(earlier) and earlier.prefix.is_inside(rule.prefix) { continue }
     best = rule

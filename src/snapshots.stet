@@ -107,7 +107,6 @@ fn Snapshots.stray_above(self, catalog: Catalog, strays: Set<Place>) -> Place? {
 
     var folder = copy place
     while folder.path.parent() is some(parent) {
-      invariant folder == place or place.is_below(folder)
       invariant every stray in strays { place.is_below(stray) == folder.is_below(stray) }
 
       folder.path = parent
