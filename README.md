@@ -50,15 +50,37 @@ The protocols are `root`, `roots`, `xroot`, `xroots`, `srm`, `gsiftp`, `http`, `
 | Any other `%`, a `%2F`, a parameter that isn't ignored, a second `?`, a `#`, a user name, `.` or `..`, a final slash, or an address inside the path | Uninterpreted |
 
 ## What's proved
-These hold once addresses have been mapped to paths:
-- A copy is called lost exactly when both catalogs list it, and its site's listing doesn't.
-- A stored file is called an orphan exactly when neither catalog lists it, and no uninterpreted address was counted against its site.
-- A site that either catalog gives an uninterpreted address gets no deletion suggestions.
-- A lost file's surviving copies are exactly the stored files that the later catalog gives it and a listing shows. Each counts once, however many addresses were mapped to it.
-- Losses are in order of how many copies survive, so those with none come first.
-- Every catalog row that's read becomes a copy at its site, or is kept as uninterpreted.
+The proofs start from the rules as they were loaded, the lines as they were read, and Python's split of each address. They end at the bytes on standard output, and cover runs that finish.
+
+**Addresses**
+- An address is only accepted if each of its parameters is ignored by its site or is SRM's one `SFN`. Escapes are decoded once, and only for HTTP, WebDAV and GridFTP. A host's final dot, a default port and doubled slashes inside a path don't change the file.
+- An address that's accepted as a file's is mapped exactly when one of its site's rules covers it. The longest prefix is swapped for its folder, whatever the order of the rules, and the rest of the path is kept. No address can be mapped at two sites.
+- An uninterpreted address counts against the site that its line names, and each site whose host appears in it, even if it couldn't be split. It counts against others only if that site is unknown.
+
+**Catalogs and listings**
+- Each row becomes a copy at the path that its address maps to, or is kept as uninterpreted if it maps to none. Adding rows to a catalog adds nothing else, and two addresses that map to one path are one copy.
+- Storage has exactly the paths that the listings' lines gave. A bad row or path is never skipped.
+
+**Findings**
+- A copy is printed as `lost` exactly when both catalogs list it, and its site was listed without it.
+- A stored file is printed as an `orphan` exactly when neither catalog lists it, and no uninterpreted address counts against its site. No orphan has a listed or cataloged file below it.
+- A lost file's surviving copies are exactly the stored files that the later catalog gives it and a listing shows, each counted once.
+- A loss says "no surviving copy" exactly when the later catalog has only lost copies for the file, and no uninterpreted address. It says "no copy seen" exactly when none survives otherwise.
+- Losses lead the report, in order of how many copies survive, so those with none come first.
+- Every uninterpreted address is printed. A copy at a listed site is in transit exactly when just one catalog lists it.
+- Each finding is one line of five fields, whatever its name or address holds.
+- Once a report is written, the exit code is 0 exactly when it has only transfers, and otherwise 1. Input that's refused gives 2, and prints no findings.
 
 ## What's only tested or checked
-Splitting an address, interpreting it and mapping it to a path are only tested, and so is which other sites an uninterpreted address counts against. So are reading the files, the list of transfers, and printing the report. The tests compare the whole command with a simple model on generated grids. Python's split of each address is checked on every call: if the parts don't spell the address again, it's uninterpreted.
+Python's split of each address is checked on every call: if the parts don't spell the address again, it's uninterpreted. That check is itself only tested, and so are these:
+- Loading the rules from JSON, and reading a file as lines, including which site each listing belongs to.
+- Each protocol's default port and family, and that a host's case doesn't matter.
+- That an address with a query or an escape is accepted when it should be. For one with neither, that's proved.
+- That no finding is printed twice, and that a path is printed exactly.
+- The words of the report, including each kind's name, the copies that a loss names, the `unmatched` and `in-transit` lines, and the summary.
+
+The tests compare the whole command with a simple model, on generated grids that have nested prefixes, two sites on one host, odd characters in names, and misfiled or damaged addresses. Nothing has been tried on a real catalog.
+
+No check can tell whose an address is if its line names the wrong site and its host is missing or unknown. It then counts only against the site that's named.
 
 Everything is held in memory. Two catalogs of two million rows each took about a minute and 1.2 GB, or 2.2 GB with every file lost.
