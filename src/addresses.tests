@@ -80,6 +80,7 @@ test "an address that could mean two things isn't interpreted" {
   expect read("https://se/a/%2e%2e/b") fails :bad_path(:dot_name)
   expect read("https://se/a%0Ab") fails :bad_path(:unprintable)
   expect read("root://proxy//root://se//a") fails :nested_address
+  expect read("srm://proxy/srm://se/v2?SFN=/a") fails :nested_address
   expect read("s3://bucket/a") fails :unknown_protocol
 }
 

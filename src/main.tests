@@ -127,6 +127,19 @@ test "a damaged address under the wrong site doesn't get its file deleted" with 
   })
 }
 
+test "a proxied address doesn't get its file deleted at the origin" with scenarios {
+  address = each(
+    "gsiftp://ral.example/root%3A//eos.example//eos/a",
+    "gsiftp://ral.example/root:/eos.example/eos/a",
+  )
+
+  with_tool(() => {
+    write_file("before", "")
+    expect run_with("after", "a\tRAL\t{address}\n").stdout.lines()[0]
+      == "unmatched\tCERN\t/eos/a\t-\tkeep: an uninterpreted address may name it"
+  })
+}
+
 test "a path below a cataloged file is simply lost" with scenarios {
   rows = "{row}b\tCERN\troot://eos.example//eos/a/b\n"
   with_tool(() => {
