@@ -106,10 +106,12 @@ pub fn locate(address: Str, split: Parts?, ignored_parameters: [Text]) -> Locati
       and is_door_of(result.door, parts)
       and written_path(result.door.protocol.family, parts, ignored_parameters) returns written
       and not written.contains("://")
+      and not parts.path.contains("://")
       and result.door.is_relative
         == (result.door.protocol.family == :xrootd and not written.starts_with("//"))
       and result.is_folder == written.ends_with("/")
       and unescape(result.door.protocol.family, written) returns decoded
+      and not decoded.contains("://")
       and StoragePath.read(decoded) returns path
       and result.path == path
   }

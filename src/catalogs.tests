@@ -1,4 +1,4 @@
-import ./grid { catalog_of }
+import ./grid { catalog_of, escaped }
 
 test "a row has a name, a site and an address" {
   expect Row.parse(7, "my file\tA\troot://h//a")
@@ -27,4 +27,21 @@ test "an uninterpreted address is kept, and puts its site in doubt" {
 
 test "an address under the wrong site puts both in doubt" {
   expect catalog_of(["a RAL root://eos.example//eos/a"]).doubted_sites == Set.of(["CERN", "RAL"])
+}
+
+test "an address inside another is never a copy at the outer one's site" (pattern: List<Bool>) {
+  origin = "{each("root", "DAVS", "srm")}:{each("//", "/")}desy.example/store/a"
+  inner = each(origin, escaped(origin, pattern), escaped(origin, pattern).replace("%2f", "/"))
+  catalog = catalog_of([
+    each(
+      "a CERN root://eos.example//eos/{inner}",
+      "a CERN davs://eos.example:8444/dav/{inner}",
+      "a CERN srm://srm.example/srm/v2?SFN=/eos/{inner}",
+      "a CERN srm://srm.example/{inner}?SFN=/eos/a",
+      "a RAL gsiftp://ral.example/{inner}",
+    ),
+  ])
+
+  expect catalog.names.is_empty()
+  expect catalog.doubted_sites.has("DESY")
 }

@@ -36,3 +36,14 @@ pub fn place(file: Str) -> Place {
   (site, some(path)) = file.cut(' ') else panic("a file needs a site and a path")
   Place { site, path: StoragePath(path) }
 }
+
+// Escapes each `%`, and any other byte whose turn in the repeating pattern is true.
+pub fn escaped(text: Str, pattern: [Bool]) -> Text {
+  var spelling = ""
+  for index, byte in text.bytes {
+    is_chosen = not pattern.is_empty() and pattern[index % pattern.size]
+    spelling.add(if is_chosen or byte == '%' { "%{Int(byte).hex(2)}" } else { "{Char(byte)}" })
+  }
+
+  spelling
+}
