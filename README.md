@@ -47,7 +47,7 @@ The protocols are `root`, `roots`, `xroot`, `xroots`, `srm`, `gsiftp`, `http`, `
 | `root://host/a` | A relative path, which only a rule with one slash after the host matches. |
 | `srm://host/srm/managerv2?SFN=/a` | `srm://host/a` |
 | `davs://host/a%20b` | `/a b`. Escapes are decoded for HTTP, WebDAV and GridFTP. |
-| Any other `%`, a `%2F`, a parameter that isn't ignored, a second `?`, a `#`, a user name, `.` or `..`, a final slash, or an address inside the path | Uninterpreted |
+| Any other `%`, a `%2F`, a parameter that isn't ignored, a second `?`, a `#`, a user name, `.` or `..`, a final slash, or an address inside the path, even an escaped one or `/root:/host/a` | Uninterpreted |
 
 ## What's proved
 The proofs start from the rules as they were loaded, the lines as they were read, and Python's split of each address. They end at the bytes on standard output, and cover runs that finish.
@@ -75,7 +75,7 @@ The proofs start from the rules as they were loaded, the lines as they were read
 Python's split of each address is checked on every call: if the parts don't spell the address again, it's uninterpreted. That check is itself only tested, and so are these:
 - Loading the rules from JSON, and reading a file as lines, including which site each listing belongs to.
 - Each protocol's default port and family, and that a host's case doesn't matter.
-- That an address with a query or an escape is accepted when it should be. For one with neither, that's proved.
+- That an address with a query, an escape or a `:/` in its path is accepted when it should be. For any other, that's proved.
 - That no finding is printed twice, and that a path is printed exactly.
 - The words of the report, including each kind's name, the copies that a loss names, the `unmatched` and `in-transit` lines, and the summary.
 

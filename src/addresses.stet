@@ -105,8 +105,8 @@ pub fn locate(address: Str, split: Parts?, ignored_parameters: [Text]) -> Locati
       and not address.has('#')
       and is_door_of(result.door, parts)
       and written_path(result.door.protocol.family, parts, ignored_parameters) returns written
-      and not written.contains("://")
-      and not parts.path.contains("://")
+      and unescape(result.door.protocol.family, parts.path) returns whole_path
+      and not whole_path.contains("://")
       and result.door.is_relative
         == (result.door.protocol.family == :xrootd and not written.starts_with("//"))
       and result.is_folder == written.ends_with("/")
@@ -129,9 +129,12 @@ pub fn locate(address: Str, split: Parts?, ignored_parameters: [Text]) -> Locati
 
   protocol = Protocol.from_name(parts.scheme) else fail Problem.unknown_protocol
   written = written_path(protocol.family, parts, ignored_parameters)
+  decoded = unescape(protocol.family, written)
 
-  // A proxy takes root://proxy//root://origin//a, whose slashes mustn't be merged.
-  if written.contains("://") { fail Problem.nested_address }
+  // The two differ in SRM's long form, where either one may lead to another server.
+  if holds_address(decoded) or holds_address(unescape(protocol.family, parts.path)) {
+    fail Problem.nested_address
+  }
 
   door = Door {
     protocol,
@@ -140,9 +143,16 @@ pub fn locate(address: Str, split: Parts?, ignored_parameters: [Text]) -> Locati
     is_relative: protocol.family == :xrootd and not written.starts_with("//"),
   }
 
-  decoded = unescape(protocol.family, written)
   path = StoragePath.read(decoded) catch flaw { fail Problem.bad_path(flaw) }
   Location { door, path, is_folder: written.ends_with("/") }
+}
+
+// A proxy takes root://proxy//root://origin//a, which names no file of its own. The slashes of the
+// inner address may have been merged on the way.
+fn holds_address(path: Str) -> Bool {
+  path.contains(":/")
+    and (path.contains("://")
+      or Protocol.all.any(protocol => path.lower_ascii().contains("/{protocol.name}:/")))
 }
 
 // A host's final dot and a default port make no difference.
@@ -153,14 +163,14 @@ spec fn is_door_of(door: Door, parts: Parts) -> Bool {
 }
 
 spec fn is_ordinary(address: Str, parts: Parts) -> Bool {
-  parts.spell(address)
-    and not address.has('#')
+  not address.has('#')
+    and parts.spell(address)
     and Protocol.from_name(parts.scheme) is not none
     and parts.host != ""
     and parts.host != "."
     and parts.query.is_empty()
     and not parts.path.has('%')
-    and not parts.path.contains("://")
+    and not parts.path.contains(":/")
 }
 
 // In SRM's long form, srm://host/srm/managerv2?SFN=/a, the path only names the web service, and the

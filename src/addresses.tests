@@ -63,6 +63,12 @@ test "web protocols decode their escapes once" {
   expect read("https://se/a%20b%3Fc+%2541").path == "/a b?c+%41"
 }
 
+test "a name that only resembles an address is a name" {
+  path = each("/run:/a", "/a.root:/b", "/root:a/b", "/mc23:root")
+  expect Text(read("root://se/{path}").path) == path
+  expect read("https://se/root%253A%252F%252Fa").path == "/root%3A%2F%2Fa"
+}
+
 test "an address that could mean two things isn't interpreted" {
   expect read("root://se//a.zip?xrdcl.unzip=b") fails :unknown_parameter("xrdcl.unzip")
   expect read("davs://se/a?SFN=/b") fails :unknown_parameter("SFN")
