@@ -140,6 +140,20 @@ test "a proxied address doesn't get its file deleted at the origin" with scenari
   })
 }
 
+test "escapes don't hide whose an uninterpreted address is" with scenarios {
+  address = each(
+    "https://proxy/?url=davs%3A%2F%2Feos.example%2Fdav%2Fa&user=Andr%E9",
+    "https://proxy/?url=davs%3A%2F%2Feos.example%2Fdav%2Fa&share=100%",
+    "https://proxy/?url=davs%253A%252F%252Feos.example%252Fdav%252Fa",
+  )
+
+  with_tool(() => {
+    write_file("before", "")
+    expect run_with("after", "a\tRAL\t{address}\n").stdout.lines()[0]
+      == "unmatched\tCERN\t/eos/a\t-\tkeep: an uninterpreted address may name it"
+  })
+}
+
 test "a path below a cataloged file is simply lost" with scenarios {
   rows = "{row}b\tCERN\troot://eos.example//eos/a/b\n"
   with_tool(() => {
