@@ -122,6 +122,17 @@ test "a damaged address still counts against the site whose host is in it" {
   expect suspects_of("RAL", address) == ["CERN", "RAL"]
 }
 
+test "a host is found under any escapes, whatever is around them" (
+  patterns: [List<Bool>; 3],
+  before: Text,
+  after: Text,
+) {
+  var inner = "davs://eos.example/dav/a"
+  for pattern in patterns[..each(0..=3)] { inner = grid.escaped(inner, pattern) }
+  address = "https://proxy/?{before}{inner}{after}{each("", "%", "%zz", "%e9")}"
+  expect suspects_of("RAL", address).has("CERN")
+}
+
 test "a host that only looks similar isn't counted" {
   host = each("geos.example", "my-eos.example", "1eos.example", "eos.examples", "eos.example-2")
   expect suspects_of("RAL", "root://{host}:x//eos/a") == ["RAL"]
