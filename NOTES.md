@@ -3,7 +3,7 @@
 ## Open questions
 SPEC.md leaves these open. Each has the answer that the program uses for now.
 
-- **Whose is an address that can't be interpreted?** It counts against the site that its catalog line names, and against every site that has a rule for a host that's anywhere in it, since a damaged address has no sure place for its host, and a proxy's has two. A host is matched by whole labels, in any case, after `%` escapes are decoded if they're all valid. If the rules know neither the site nor the host that Python finds, it counts against all sites.
+- **Whose is an address that can't be interpreted?** It counts against the site that its catalog line names, and against every site that has a rule for a host that's anywhere in it, since a damaged address has no sure place for its host, and a proxy's has two. A host is matched by whole labels, in any case, as it's written or under any number of `%` escapes. If the rules know neither the site nor the host that Python finds, it counts against all sites.
 - **Is a file an orphan at a site with uninterpreted addresses?** One of those addresses may name it, so it's reported as `unmatched`, and not as an orphan.
 - **What is a surviving copy?** One that the later catalog lists and a listing shows. A copy at a site with no listing, or one that was registered too late to be listed, is only "unchecked". A copy that the later catalog has dropped is being deleted, so it doesn't count.
 - **What if the two catalogs give a missing path to different files?** Neither file is listed there by both, so the path is in transit and not lost.

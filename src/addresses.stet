@@ -61,22 +61,51 @@ pub fn Problem.message(self) -> Text {
 // Names are the same host with or without a final dot.
 pub fn host_of(parts: Parts) -> Str { parts.host.trim_suffix(".") }
 
-// Returns the address in the form that `mentions_host` searches.
-pub fn searchable(address: Str) -> Text {
-  claim if not address.has('%') { result == address.lower_ascii() }
-  claim if address.percent_decode() is some(decoded) { result == decoded.lower_ascii() }
+// Returns the forms of the address that `mentions_host` searches. Each proxy that it went through
+// may have escaped it again, but any `%` may also be just that, so it's read in several ways.
+pub fn readings(address: [u8]) -> List<List<u8>> {
+  claim result.has(address.lower_ascii())
+  claim if address.percent_decode() is some(decoded) { result.has(decoded.lower_ascii()) }
 
-  (address.percent_decode() else address).lower_ascii()
+  var texts: List<List<u8>> = [address.lower_ascii()]
+  if address.percent_decode() is some(decoded) { texts.push_unique(decoded.lower_ascii()) }
+  texts.push_unique(without_escapes(address).lower_ascii())
+  texts
+}
+
+// Decodes until no escape is left, and keeps any `%` that doesn't begin one.
+fn without_escapes(text: [u8]) -> List<u8> {
+  claim never panics
+  claim terminates
+  claim result.size <= text.size
+
+  var bytes = List<u8>()
+  for index, byte in text {
+    invariant bytes.size <= index
+
+    bytes.push(byte)
+    while bytes.last_items(3) is ['%', high, low]
+        and high.to_digit(16) is some(sixteens)
+        and low.to_digit(16) is some(ones) {
+      invariant bytes.size <= index + 1
+      decreases bytes.size
+
+      bytes.truncate(bytes.size - 3)
+      bytes.push(u8(16 * sixteens + ones))
+    }
+  }
+
+  bytes
 }
 
 // Looks for a host anywhere in the text, since a damaged address has no place that's sure to be its
 // host, and a proxy's address has two. It compares whole labels, so se.org isn't in base.org.
-pub fn mentions_host(text: Str, host: Str) -> Bool {
+pub fn mentions_host(text: [u8], host: Str) -> Bool {
   claim result == any at in 0..=text.size { is_mention(text, host, at) }
 
   if not text.contains(host) { return false }  // This is only for speed.
   for at in 0..=text.size - host.size {
-    if text.bytes[at..].starts_with(host)
+    if text[at..].starts_with(host)
         and not is_in_label(text.get(at - 1))
         and not is_in_label(text.get(at + host.size)) {
       return true

@@ -224,10 +224,10 @@ pub fn Sites.suspects(self, name: Str, address: Str, split: Parts?) -> List<Text
   }
 
   host = if split is some(parts) { addresses.host_of(parts) } else { "" }
-  text = addresses.searchable(address)
+  readings = addresses.readings(address)
   is_anywhere = not @has(name) and not @by_name.any((_, site) => site.uses(host))
   var suspects = @by_name.filter_map((other, site) => {
-    if is_anywhere or site.uses(host) or site.is_mentioned_in(text) {
+    if is_anywhere or site.uses(host) or readings.any(text => site.is_mentioned_in(text)) {
       some(copy other)
     } else {
       none
@@ -242,7 +242,7 @@ pub fn Sites.suspects(self, name: Str, address: Str, split: Parts?) -> List<Text
 pub spec fn Sites.has_host_in(self, name: Text, address: Str, split: Parts?) -> Bool {
   any rule in @rules_of(name) {
     is_host(rule.door.host, split)
-      or addresses.mentions_host(addresses.searchable(address), rule.door.host)
+      or any text in addresses.readings(address) { addresses.mentions_host(text, rule.door.host) }
   }
 }
 
@@ -258,6 +258,6 @@ spec fn is_host(host: Text, split: Parts?) -> Bool {
 
 fn Site.uses(self, host: Str) -> Bool { @rules.any(rule => rule.door.host == host) }
 
-fn Site.is_mentioned_in(self, text: Str) -> Bool {
+fn Site.is_mentioned_in(self, text: [u8]) -> Bool {
   @rules.any(rule => addresses.mentions_host(text, rule.door.host))
 }

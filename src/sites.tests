@@ -133,6 +133,10 @@ test "a host is found under any escapes, whatever is around them" (
   expect suspects_of("RAL", address).has("CERN")
 }
 
+test "a % before a host doesn't hide it by making an escape of its first letters" {
+  expect suspects_of("RAL", each("100%desy.example", "100%25desy%2Eexample")) == ["DESY", "RAL"]
+}
+
 test "a host that only looks similar isn't counted" {
   host = each("geos.example", "my-eos.example", "1eos.example", "eos.examples", "eos.example-2")
   expect suspects_of("RAL", "root://{host}:x//eos/a") == ["RAL"]
