@@ -110,6 +110,16 @@ test "a listing that can't be trusted gives no report at all" with scenarios {
   })
 }
 
+test "a name that ends in a line break doesn't hide a loss" with scenarios {
+  with_tool(() => {
+    write_file("after", "{row}b\tCERN\troot://eos.example//eos/b\n")
+    expect run_with("cern", "/eos/a\r\n/eos/b\n")
+      == refusal("cern: line 2: only some lines end in CR LF, so a name may end in a CR")
+    expect run_with("cern", "/eos/a\n\n/eos/b\n")
+      == refusal("cern: line 2: it's empty, so the name above it may end in a line break")
+  })
+}
+
 test "a folder that the listing didn't enter isn't suggested for deletion" with scenarios {
   name = each("before", "after")
   with_tool(() => {
