@@ -120,6 +120,34 @@ test "a name that ends in a line break doesn't hide a loss" with scenarios {
   })
 }
 
+table Mark | text: Str {
+  cr       | "\r"
+  lf       | "\n"
+  tab      | "\t"
+  blank    | " "
+  nul      | "\x00"
+  bom      | "\u{feff}"
+  letter   | "a"
+}
+
+test "a listing is refused, or read as just the files that were printed" (marks: List<Mark>)
+    with scenarios {
+  tail = marks.first_items(each(1..=3)).map(mark => mark.text).join("")
+  ending = each("\n", "\r\n")
+  (odd, plain) = ("/eos/a{tail}{ending}", "/eos/b{ending}")
+  with_tool(() => {
+    write_file("before", "")
+    write_file("after", "")
+    run = run_with("cern", each(odd + plain, plain + odd))
+    if tail.ends_with(" ") or tail.bytes.any(byte => byte < ' ') {
+      expect run.exit_code == 2 and run.stdout.is_empty()
+    } else {
+      expect run.stdout.lines().map(line => line.split('\t').list()[2])
+        == ["/eos/a{tail}", "/eos/b"]
+    }
+  })
+}
+
 test "a folder that the listing didn't enter isn't suggested for deletion" with scenarios {
   name = each("before", "after")
   with_tool(() => {
