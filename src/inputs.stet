@@ -11,10 +11,6 @@ const rows_per_batch = 4096
 
 pub data BadInput { message: Text }
 
-fn bad_line(file: cli.File, line_number: Int, message: Str) -> BadInput {
-  BadInput { message: "{file}: line {line_number}: {message}" }
-}
-
 pub fn read_sites(file: cli.File) -> Sites {
   Sites.parse(io.reader(file.path()).read_all()) catch sites.BadRules(e) {
     fail BadInput { message: "{file}: {e.message}" }
@@ -38,14 +34,14 @@ pub fn read_catalog(file: cli.File, sites: Sites) -> Catalog {
   }
 
   var catalog = Catalog.new(), batch = List<Row>(), lines = Lines.open(file)
-  while lines.next() is some((line_number, line)) {
+  while lines.next_row() is some(line) {
     invariant every Row.parse(_, _) returned row { catalog.accounts_for(row) or batch.has(row) }
     invariant every row: Row {
       not was_parsed(row) or is_taken_in(row, catalog, sites) or batch.has(row)
     }
 
-    row = Row.parse(line_number, line) catch _ {
-      fail bad_line(file, line_number, "expected a name, a site and an address, with tabs between")
+    row = Row.parse(lines.line_number, line) catch _ {
+      fail lines.refusal("expected a name, a site and an address, with tabs between")
     }
 
     batch.push(row)
@@ -100,10 +96,8 @@ pub fn read_storage(files: [(Text, cli.File)], sites: Sites) -> Storage {
 
     storage.listed_sites.add(site)
     var lines = Lines.open(file)
-    while lines.next() is some((line_number, line)) {
-      place = listings.parse_line(line, site, sites) catch e {
-        fail bad_line(file, line_number, e.message)
-      }
+    while lines.next_path() is some(line) {
+      place = listings.parse_line(line, site, sites) catch e { fail lines.refusal(e.message) }
 
       storage.files.put(place)
     }
@@ -112,24 +106,58 @@ pub fn read_storage(files: [(Text, cli.File)], sites: Sites) -> Storage {
   storage
 }
 
-type Lines { file: cli.File, reader: io.Reader, line_number: Int = 0 }
+type Lines {
+  file: cli.File,
+  reader: io.Reader,
+  line_number: Int = 0,
+  has_cr_lf: Bool? = none,  // A listing's first path settles this.
+}
 
 fn Lines.open(file: cli.File) -> Lines { Lines { file, reader: io.reader(file.path()) } }
 
-// Returns the next line that isn't empty, with its number. A dump that was cut short makes files
-// look lost or orphaned, so the last line has to be whole. `Reader.read_line` doesn't say if it
-// was.
-fn Lines.next(edit self) -> (Int, Text)? {
+// Returns a catalog's next line that isn't empty.
+fn Lines.next_row(edit self) -> Text? {
   loop {
-    start = @reader.position()
-    bytes = try @reader.read_until('\n')
-    @line_number += 1
-    if @reader.position() - start == bytes.size {
-      fail bad_line(@file, @line_number, "it has no line ending, so the file may be cut short")
+    text = try @next_whole()
+    line = text.trim_suffix("\r")
+    if not line.is_empty() { return line }
+  }
+}
+
+// Returns a listing's next path. `find` prints a name as it is, so a stray CR or LF may be the end
+// of one, and dropping it would take that file for another.
+fn Lines.next_path(edit self) -> Text? {
+  loop {
+    text = try @next_whole()
+    line = text.trim_suffix("\r")
+    if line.is_empty() {
+      if @has_cr_lf is none { continue }
+      fail @refusal("it's empty, so the name above it may end in a line break")
     }
 
-    text = bytes.utf8() else fail bad_line(@file, @line_number, "it isn't UTF-8")
-    line = (if @line_number == 1 { text.trim_prefix("\u{feff}") } else { text }).trim_suffix("\r")
-    if not line.is_empty() { return (@line_number, line) }
+    if @has_cr_lf is some(has_cr_lf) and has_cr_lf != text.ends_with("\r") {
+      fail @refusal("only some lines end in CR LF, so a name may end in a CR")
+    }
+
+    @has_cr_lf = text.ends_with("\r")
+    return line
   }
+}
+
+// Returns the text up to the next LF. A dump that was cut short makes files look lost or orphaned,
+// so the last line has to be whole. `Reader.read_line` doesn't say if it was.
+fn Lines.next_whole(edit self) -> Text? {
+  start = @reader.position()
+  bytes = try @reader.read_until('\n')
+  @line_number += 1
+  if @reader.position() - start == bytes.size {
+    fail @refusal("it has no line ending, so the file may be cut short")
+  }
+
+  text = bytes.utf8() else fail @refusal("it isn't UTF-8")
+  if @line_number == 1 { text.trim_prefix("\u{feff}") } else { text }
+}
+
+fn Lines.refusal(self, message: Str) -> BadInput {
+  BadInput { message: "{@file}: line {@line_number}: {message}" }
 }

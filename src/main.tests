@@ -57,7 +57,7 @@ test "a site's listing may be in several files" with scenarios {
 test "a byte-order mark, CR LF, empty lines and repeats change nothing" with scenarios {
   with_tool(() => {
     write_file("before", "\u{feff}{row.replace("\n", "\r\n")}\r\n")
-    write_file("cern", "\n/eos/a\r\n/eos//a\n")
+    write_file("cern", "\n/eos/a\r\n/eos//a\r\n")
     expect run_command(arguments) == all_clear
   })
 }
