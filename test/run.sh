@@ -33,6 +33,10 @@ diff expected out
 cat after.tsv | expect_exit 1 --after /dev/stdin > out
 diff expected out
 
+# The listing would drain this pipe, and leave an empty catalog.
+cat cern.txt | expect_exit 2 --after /dev/stdin --listing CERN=/dev/stdin > out
+test ! -s out
+
 expect_exit 2 --after missing > out
 test ! -s out
 grep -qF 'no such file or folder' err
