@@ -37,6 +37,26 @@ diff expected out
 cat cern.txt | expect_exit 2 --after /dev/stdin --listing CERN=/dev/stdin > out
 test ! -s out
 
+# Nor may any other two inputs share a pipe, under any of its names.
+inputs='rules.json before.tsv cern.txt desy.txt after.tsv'
+for first in $inputs; do
+  for second in ${inputs#*"$first"}; do
+    options=$(echo --rules rules.json --before before.tsv --listing CERN=cern.txt \
+      --listing DESY=desy.txt --after after.tsv | sed "s|$first|/dev/stdin|; s|$second|/dev/fd/0|")
+    code=0
+    cat "$first" | "$PROGRAM" $options > out 2> err || code=$?
+    if [ "$code" != 2 ] || [ -s out ] || ! grep -qF 'are the same' err; then
+      echo "one pipe for $first and $second wasn't refused: $(cat err)" >&2
+      exit 1
+    fi
+  done
+done
+
+# Each may have its own, and two empty listings may be one device.
+cat cern.txt | { cat after.tsv | expect_exit 1 --after /dev/stdin --listing CERN=/dev/fd/3 \
+  --listing CERN=/dev/null --listing DESY=/dev/null > out; } 3<&0
+diff expected out
+
 expect_exit 2 --after missing > out
 test ! -s out
 grep -qF 'no such file or folder' err
