@@ -26,6 +26,6 @@ SPEC.md leaves these open. Each has the answer that the program uses for now.
 - A listing is refused if it has a path outside its site's folders, or a folder, which is known by a final slash, by a listed file below it, or, if no catalog lists the path itself, by a cataloged file below it. So is one with a path that has a control character, a `.` or `..`, or a final blank.
 - A catalog or a listing is refused if it isn't UTF-8, or if its last line has no line ending, since it may have been cut short. CR LF and a byte-order mark are accepted, and so are empty lines in a catalog. There are no comments or headers.
 - A listing is refused if it has an empty line after a path, or if only some of its paths end in CR LF, since a stored name may end in an LF or a CR.
-- `--before` and `--after` can't be the same file.
+- `--before` and `--after` can't be the same file, and no two inputs can be the same pipe.
 - The rules are refused if a site has one prefix twice, or if two sites on one host have overlapping folders or prefixes. Once two sites share a host, all of their folders are compared, even those in rules for their other hosts. Sites that share storage under different hosts can't be noticed, and have to be written as one site.
 - Control characters in a name, a site or an address are printed as U+FFFD.

@@ -11,6 +11,18 @@ const rows_per_batch = 4096
 
 pub data BadInput { message: Text }
 
+// A pipe can be read only once. After that it would pass for an empty catalog or listing.
+pub fn refuse_shared_pipe(files: [cli.File]) {
+  for index, file in files {
+    if io.stat(file.path())?.kind is not some(:pipe | :socket) { continue }
+    for earlier in files[..index] {
+      if io.is_same_file(earlier.path(), file.path()) {
+        fail BadInput { message: "{earlier} and {file} are the same pipe" }
+      }
+    }
+  }
+}
+
 pub fn read_sites(file: cli.File) -> Sites {
   Sites.parse(io.reader(file.path()).read_all()) catch sites.BadRules(e) {
     fail BadInput { message: "{file}: {e.message}" }

@@ -45,6 +45,9 @@ fn read_snapshots(options: Options) -> Snapshots {
     fail BadInput { message: "--before and --after are the same file" }
   }
 
+  listing_files = options.listings.map(((_, file)) => copy file)
+  inputs.refuse_shared_pipe([options.rules, options.before, options.after] + listing_files)
+
   sites = inputs.read_sites(options.rules)
   storage = inputs.read_storage(options.listings, sites)
   before = inputs.read_catalog(options.before, sites)
