@@ -1,0 +1,22 @@
+#!/bin/sh
+# Runs the built program on catalogs whose rows pile up on one stored file. Each run takes seconds,
+# and would take many minutes if a row were compared with all the others.
+set -eu
+cp "$(dirname "$0")/../example/rules.json" .
+count=400000
+
+# Prints `count` lines of this form, with each line's number in place of a %d.
+rows() { awk -v count=$count -v form="$1" 'BEGIN { for (i = 0; i < count; i++) printf form, i }'; }
+
+# Takes the two catalogs, the listing, and the summary that they should give.
+expect_summary() {
+  timeout 60 "$PROGRAM" --rules rules.json --before "$1" --after "$2" --listing CERN="$3" \
+    > out 2> summary || test $? = 1
+  echo "CERN: $4" | diff - summary
+}
+
+# An archive holds many logical files.
+rows 'log.%d\tCERN\troot://eos.example//eos/logs.zip\n' | tee members_again > members
+echo /eos/logs.zip > archive
+expect_summary members members_again archive \
+  "0 lost, 0 orphan, 0 unmatched, 0 uninterpreted, 0 in-transit"
