@@ -1,6 +1,6 @@
 #!/bin/sh
-# Runs the built program on catalogs whose rows pile up on one stored file. Each run takes seconds,
-# and would take many minutes if a row were compared with all the others.
+# Runs the built program on catalogs whose rows pile up on one stored file or one name. Each run
+# takes seconds, and would take many minutes if each row were compared with all the others.
 set -eu
 cp "$(dirname "$0")/../example/rules.json" .
 count=400000
@@ -20,3 +20,15 @@ rows 'log.%d\tCERN\troot://eos.example//eos/logs.zip\n' | tee members_again > me
 echo /eos/logs.zip > archive
 expect_summary members members_again archive \
   "0 lost, 0 orphan, 0 unmatched, 0 uninterpreted, 0 in-transit"
+
+# It's lost, or it's just arriving.
+expect_summary members members_again /dev/null \
+  "$count lost, 0 orphan, 0 unmatched, 0 uninterpreted, 0 in-transit"
+expect_summary /dev/null members archive \
+  "0 lost, 0 orphan, 0 unmatched, 0 uninterpreted, $count in-transit"
+
+# One name has many copies, and storage has lost one of them.
+rows 'set\tCERN\troot://eos.example//eos/%d\n' | tee copies_again > copies
+rows '/eos/%d\n' | sed 1d > stored
+expect_summary copies copies_again stored \
+  "1 lost, 0 orphan, 0 unmatched, 0 uninterpreted, 0 in-transit"
