@@ -24,7 +24,7 @@ pub fn Row.parse(line_number: Int, line: Str) -> Row {
 
 pub type Catalog {
   // A place has several names if the catalog gives one stored file to several logical files.
-  pub readonly names: Map<Place, List<Text>> = Map(),
+  pub readonly names: Map<Place, Set<Text>> = Map(),
   pub readonly uninterpreted: List<Uninterpreted> = [],
 
   // The sites where an uninterpreted address may have its file.
@@ -32,10 +32,8 @@ pub type Catalog {
 }
   claim every each in @uninterpreted { @doubted_sites.has(each.row.site) }
 
-  // A place is here only if a file has it, and no file has it twice.
-  claim every _, files in @names {
-    not files.is_empty() and every name in files { files.count_of(name) == 1 }
-  }
+  // A place is here only if a file has it.
+  claim every _, files in @names { not files.is_empty() }
 
 pub fn Catalog.new() -> Catalog { Catalog {} }
 
@@ -63,11 +61,11 @@ pub fn Catalog.places_of(self, wanted: Set<Text>) -> Map<Text, Set<Place>> {
     }
 
     spec earlier = places
-    for index, name in names {
+    for name in names {
       invariant every each: Text, other: Place {
         holds(places, each, other)
           == (holds(earlier, each, other)
-            or (other == place and wanted.has(each) and names[..index].has(each)))
+            or (other == place and wanted.has(each) and names.has(each) and not _rest.has(each)))
       }
 
       if wanted.has(name) { places.get_or_insert(name, Set()).add(place) }
@@ -209,11 +207,7 @@ fn Catalog.add_copy(edit self, name: Text, place: Place) {
         or (other_name == name and other_place == place))
   }
 
-  if edit @names.get(place) is some(names) {
-    names.push_unique(name)
-  } else {
-    @names[place] = [name]
-  }
+  @names.get_or_insert(place, Set()).add(name)
 }
 
 fn Catalog.set_aside(edit self, take entry: Uninterpreted, suspects: [Text]) {

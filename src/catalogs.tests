@@ -14,7 +14,7 @@ test "two addresses for one stored file are one copy" {
   ])
 
   expect catalog.names.size == 1
-  expect catalog.names[Place { site: "CERN", path: "/eos/a" }] == ["a", "link"]
+  expect catalog.names[Place { site: "CERN", path: "/eos/a" }] == Set.of(["a", "link"])
   expect catalog.doubted_sites.is_empty()
 }
 

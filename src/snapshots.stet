@@ -38,11 +38,14 @@ pub fn Snapshots.lost(self) -> Set<Replica> {
 
     if not @storage.listed_sites.has(place.site) or @storage.files.has(place) { continue }
     spec earlier = lost
-    for index, name in names {
+    for name in names {
       invariant every replica: Replica {
         lost.has(replica)
           == (earlier.has(replica)
-            or (replica.place == place and names[..index].has(replica.name) and @is_lost(replica)))
+            or (replica.place == place
+              and names.has(replica.name)
+              and not _rest.has(replica.name)
+              and @is_lost(replica)))
       }
 
       if @after.lists(name, place) { lost.add(Replica { place, name }) }
@@ -206,12 +209,13 @@ fn only_in(catalog: Catalog, other: Catalog, sites: Set<Text>) -> List<Replica> 
 
     if not sites.has(place.site) { continue }
     spec earlier = replicas
-    for index, name in names {
+    for name in names {
       invariant every replica: Replica {
         replicas.has(replica)
           == (earlier.has(replica)
             or (replica.place == place
-              and names[..index].has(replica.name)
+              and names.has(replica.name)
+              and not _rest.has(replica.name)
               and not other.lists(replica.name, place)))
       }
 
