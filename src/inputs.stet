@@ -31,6 +31,8 @@ pub fn read_sites(file: cli.File) -> Sites {
 
 pub fn read_catalog(file: cli.File, sites: Sites) -> Catalog {
   // No row is skipped as bad, or left behind in a batch.
+  claim after Lines.next_row(_) returned some(line) { Row.parse(_, line) called }
+  claim if succeeds { last Lines.next_row(_) returned none }
   claim if succeeds { Row.parse never failed }
   claim if succeeds {
     every Row.parse(_, _) returned row { result.accounts_for(row) }
@@ -82,6 +84,7 @@ spec fn is_taken_in(row: Row, catalog: Catalog, sites: Sites) -> Bool {
 // Each listing comes with the name of its site. A site's listing may be in several files.
 pub fn read_storage(files: [(Text, cli.File)], sites: Sites) -> Storage {
   // Storage has just the sites that were listed, and just the paths that their lines gave.
+  claim after Lines.next_path(_) returned some(line) { listings.parse_line(line, _, _) called }
   claim if succeeds { listings.parse_line never failed }
   claim if succeeds {
     every site: Text {

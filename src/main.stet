@@ -29,6 +29,13 @@ fn read_snapshots(options: Options) -> Snapshots {
     was_read(result.before, options.before) and was_read(result.after, options.after)
   }
 
+  // Storage is what the listings gave, unchanged.
+  claim if succeeds {
+    any inputs.read_storage(files, _) returned found {
+      identical(files, options.listings) and identical(found, result.storage)
+    }
+  }
+
   // Deleting a folder would take its files with it, so no orphan has a known file below it.
   claim if succeeds {
     every orphan: Place, file: Place {
