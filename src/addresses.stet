@@ -80,14 +80,11 @@ fn without_escapes(text: [u8]) -> List<u8> {
   claim result.size <= text.size
 
   var bytes = List<u8>()
-  for index, byte in text {
-    invariant bytes.size <= index
-
+  for byte in text {
     bytes.push(byte)
     while bytes.last_items(3) is ['%', high, low]
         and high.to_digit(16) is some(sixteens)
         and low.to_digit(16) is some(ones) {
-      invariant bytes.size <= index + 1
       decreases bytes.size
 
       bytes.truncate(bytes.size - 3)
