@@ -4,9 +4,14 @@
 SPEC.md leaves these open. Each has the answer that the program uses for now.
 
 - **Whose is an address that can't be interpreted?** It counts against the site that its catalog line names, and against every site that has a rule for a host that's anywhere in it, since a damaged address has no sure place for its host, and a proxy's has two. A host is matched by whole labels, in any case, as it's written or under any number of `%` escapes. If the rules know neither the site nor the host that Python finds, it counts against all sites.
+- **Should an address with no known host stop deletions everywhere?** It doesn't, if its line names a known site. So if that's the wrong site, and the address is a bare path or uses an alias, its file is suggested for deletion. The alternative is safer, but lets one bad row stop every site's cleanup.
+- **Should a catalog with no rows for a listed site be refused?** It's believed, even if it's empty, as the pipe from a failed `zcat` is. If both have none, all of the site's files are suggested for deletion. If one has none, its losses show as transfers, and the exit code can be 0. Refusing would need an option for a new or a retired site.
+- **Should one odd name in a listing stop the whole report?** It does, so anyone who can store a file with a final blank or a control character can hold up every site's report. The alternative is to report that name and go on. That would need listings from `find -print0`, which would also settle two cases that lines can't: every name in a listing ends in a CR, or a folder's name ends in an LF and has a whole storage path below it.
+- **Can an address mean more than the file at its path?** No. If it leads to a link, or to a folder with no final slash, it's called lost, and the link's target or the folder's files are orphans unless they're cataloged too. A suffix such as FTP's `;type=i` is part of the name.
+- **Can two sites share storage under different hosts?** That can't be noticed, and each one's files would be orphans at the other, so they have to be written as one site. All of one site's hosts are taken to lead to one file system.
 - **Is a file an orphan at a site with uninterpreted addresses?** One of those addresses may name it, so it's reported as `unmatched`, and not as an orphan.
 - **What is a surviving copy?** One that the later catalog lists and a listing shows. A copy at a site with no listing, or one that was registered too late to be listed, is only "unchecked". A copy that the later catalog has dropped is being deleted, so it doesn't count.
-- **What if the two catalogs give a missing path to different files?** Neither file is listed there by both, so the path is in transit and not lost.
+- **What if the two catalogs give a missing path to different files?** Neither file is listed there by both, so the path is in transit and not lost. A lost file that's renamed between the catalogs therefore waits for the next run.
 - **Is `a//b` the same stored file as `a/b`?** Yes: storage is taken to be a file system. In an object store they could be two files.
 
 ## Rules that must always hold
@@ -27,5 +32,5 @@ SPEC.md leaves these open. Each has the answer that the program uses for now.
 - A catalog or a listing is refused if it isn't UTF-8, or if its last line has no line ending, since it may have been cut short. CR LF and a byte-order mark are accepted, and so are empty lines in a catalog. There are no comments or headers.
 - A listing is refused if it has an empty line after a path, or if only some of its paths end in CR LF, since a stored name may end in an LF or a CR.
 - `--before` and `--after` can't be the same file, and no two inputs can be the same pipe.
-- The rules are refused if a site has one prefix twice, or if two sites on one host have overlapping folders or prefixes. Once two sites share a host, all of their folders are compared, even those in rules for their other hosts. Sites that share storage under different hosts can't be noticed, and have to be written as one site.
+- The rules are refused if a site has one prefix twice, or if two sites on one host have overlapping folders or prefixes. Once two sites share a host, all of their folders are compared, even those in rules for their other hosts.
 - Control characters in a name, a site or an address are printed as U+FFFD.

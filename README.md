@@ -32,10 +32,10 @@ The exit code is 0 if nothing but transfers was found, 1 for any other finding, 
 An upload that begins before the listing and isn't registered until after the second catalog looks like an orphan. So leave more time on each side of the listing than your slowest transfer takes.
 
 ## Inputs
-[example/](example) has one of each. They may be pipes.
+[example/](example) has one of each. They may be pipes, but check that each writer succeeded: an empty catalog is believed, and two of them make every stored file an orphan.
 
 - **A catalog** has a line for each address: the logical file's name, the site and the address, with tabs between them.
-- **A listing** has the absolute path of every file in a site's folders, one to a line, as `find /eos -type f` prints them. Give `--listing` for each site that you want checked.
+- **A listing** has the absolute path of every file in a site's folders, one to a line, as `find /eos -type f` prints them, with no empty lines between or after them. Give `--listing` for each site that you want checked.
 - **The rules** give each site some address prefixes, and the storage folder that each leads to. The longest prefix that matches is used. `ignored_parameters` names the query parameters that don't change which file is meant.
 
 ## Addresses
@@ -55,7 +55,7 @@ The proofs start from the rules as they were loaded, the lines as they were read
 **Addresses**
 - An address is only accepted if each of its parameters is ignored by its site or is SRM's one `SFN`. Escapes are decoded once, and only for HTTP, WebDAV and GridFTP. A host's final dot, a default port and doubled slashes inside a path don't change the file.
 - An address that's accepted as a file's is mapped exactly when one of its site's rules covers it. The longest prefix is swapped for its folder, whatever the order of the rules, and the rest of the path is kept. No address can be mapped at two sites.
-- An uninterpreted address counts against the site that its line names, and each site whose host appears in it, even if it couldn't be split. It counts against others only if that site is unknown.
+- An uninterpreted address counts against the site that its line names, and each site whose host appears in it, as written or decoded once, even if it couldn't be split. A site whose host isn't found in it is only affected if the named site is unknown.
 
 **Catalogs and listings**
 - Each row becomes a copy at the path that its address maps to, or is kept as uninterpreted if it maps to none. Adding rows to a catalog adds nothing else, and two addresses that map to one path are one copy.
@@ -74,6 +74,8 @@ The proofs start from the rules as they were loaded, the lines as they were read
 ## What's only tested or checked
 Python's split of each address is checked on every call: if the parts don't spell the address again, it's uninterpreted. That check is itself only tested, and so are these:
 - Loading the rules from JSON, and reading a file as lines, including which site each listing belongs to.
+- That good input is accepted, and that one pipe is never read twice.
+- Finding a host under invalid or repeated escapes, and noticing an inner address that has lost a slash.
 - Each protocol's default port and family, and that a host's case doesn't matter.
 - That an address with a query, an escape or a `:/` in its path is accepted when it should be. For any other, that's proved.
 - That no finding is printed twice, and that a path is printed exactly.
@@ -83,4 +85,4 @@ The tests compare the whole command with a simple model, on generated grids that
 
 No check can tell whose an address is if its line names the wrong site and its host is missing or unknown. It then counts only against the site that's named.
 
-Everything is held in memory. Two catalogs of two million rows each took about a minute and 1.2 GB, or 2.2 GB with every file lost.
+Everything is held in memory. Two catalogs of two million rows each took under a minute and 1.4 GB, or 2.4 GB with every file lost. A logical file is expected to have few copies, since the work for each one that's lost grows with their number.
