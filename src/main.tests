@@ -110,6 +110,37 @@ test "a listing that can't be trusted gives no report at all" with scenarios {
   })
 }
 
+const desy_row = "x\tDESY\troot://desy.example//store/x\n"
+
+fn nothing_for(site: Str, file: Str, what: Str) -> CommandResult {
+  refusal(
+    "{file}: it has no {what} for {site}. "
+      + "If that site really is new, retired or wiped, give --allow-empty {site}"
+  )
+}
+
+test "two failed dumps don't make every file an orphan" with scenarios {
+  with_tool(() => {
+    write_file("before", "")
+    expect run_with("after", "") == nothing_for("CERN", "before", "row")
+  })
+}
+
+test "a catalog with no row for a listed site doesn't hide its losses" with scenarios {
+  with_tool(() => {
+    write_file("before", "{row}b\tCERN\troot://eos.example//eos/b\n{desy_row}")
+    expect run_with("after", desy_row) == nothing_for("CERN", "after", "row")
+  })
+}
+
+test "an empty listing doesn't make files lost, even beside a full one" with scenarios {
+  with_tool(() => {
+    write_file("tape", "")
+    expect run_command("{arguments} --listing CERN=tape") == nothing_for("CERN", "tape", "path")
+    expect run_with("cern", "") == nothing_for("CERN", "cern", "path")
+  })
+}
+
 test "a name that ends in a line break doesn't hide a loss" with scenarios {
   with_tool(() => {
     write_file("after", "{row}b\tCERN\troot://eos.example//eos/b\n")
