@@ -47,6 +47,12 @@ pub fn Catalog.has_file_at(self, place: Place) -> Bool {
   @names.has(place)
 }
 
+// A row counts for the site that it names, wherever its address leads.
+pub spec fn Catalog.has_row_for(self, site: Text) -> Bool {
+  (any name: Text, place: Place { place.site == site and @lists(name, place) })
+    or (any each in @uninterpreted { each.row.site == site })
+}
+
 // Returns where each of these files has its copies. A file with none has no entry.
 pub fn Catalog.places_of(self, wanted: Set<Text>) -> Map<Text, Set<Place>> {
   claim every name: Text, place: Place {

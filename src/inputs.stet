@@ -47,6 +47,12 @@ pub fn read_catalog(file: cli.File, sites: Sites) -> Catalog {
     every row in rows { was_parsed(row) }
   }
 
+  claim if succeeds {
+    every site: Text {
+      result.has_row_for(site) == any Row.parse(_, _) returned row { row.site == site }
+    }
+  }
+
   var catalog = Catalog.new(), batch = List<Row>(), lines = Lines.open(file)
   while lines.next_row() is some(line) {
     invariant every Row.parse(_, _) returned row { catalog.accounts_for(row) or batch.has(row) }
@@ -82,7 +88,7 @@ spec fn is_taken_in(row: Row, catalog: Catalog, sites: Sites) -> Bool {
 }
 
 // Each listing comes with the name of its site. A site's listing may be in several files.
-pub fn read_storage(files: [(Text, cli.File)], sites: Sites) -> Storage {
+pub fn read_storage(files: [(Text, cli.File)], may_be_empty: [Text], sites: Sites) -> Storage {
   // Storage has just the sites that were listed, and just the paths that their lines gave.
   claim after Lines.next_path(_) returned some(line) { listings.parse_line(line, _, _) called }
   claim if succeeds { listings.parse_line never failed }
@@ -103,6 +109,11 @@ pub fn read_storage(files: [(Text, cli.File)], sites: Sites) -> Storage {
     every place in result.files { result.listed_sites.has(place.site) }
   }
 
+  // Unless it's allowed for its site, each file has a path of its own.
+  claim if succeeds {
+    every each in files { may_be_empty.has(each.0) or gave_path(each.1) }
+  }
+
   var storage = Storage {}
   for (site, file) in files {
     if not sites.has(site) {
@@ -119,6 +130,10 @@ pub fn read_storage(files: [(Text, cli.File)], sites: Sites) -> Storage {
   }
 
   storage
+}
+
+spec fn gave_path(file: cli.File) -> Bool {
+  any Lines.next_path(lines) returned line { identical(lines.file, file) and line is not none }
 }
 
 type Lines {

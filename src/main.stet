@@ -1,4 +1,4 @@
-// rollcall --rules FILE --before FILE --listing SITE=FILE... --after FILE
+// rollcall --rules FILE --before FILE --listing SITE=FILE... --after FILE [--allow-empty SITE]...
 //
 // Prints the findings on standard output, and a summary of each site on standard error.
 import cli
@@ -15,13 +15,16 @@ type Listings = List<(Text, cli.File)> where it.size > 0, "give one for at least
 
 // Finds lost files and orphans, by comparing storage listings with the file catalog.
 data Options {
-  rules: cli.File,     // the site rules, in JSON
-  before: cli.File,    // the catalog, from before storage was listed
-  listings: Listings,  // the paths of all of a site's files, one to a line
-  after: cli.File,     // the catalog, from after storage was listed
+  rules: cli.File,           // the site rules, in JSON
+  before: cli.File,          // the catalog, from before storage was listed
+  listings: Listings,        // the paths of all of a site's files, one to a line
+  after: cli.File,           // the catalog, from after storage was listed
+  may_be_empty: List<Text>,  // a site that's new, retired or wiped, so its inputs may be empty
 }
 
-Options is cli.Cli { listings as "--listing SITE=FILE" }
+Options is cli.Cli {
+  listings as "--listing SITE=FILE", may_be_empty as "--allow-empty SITE"
+}
 
 fn read_snapshots(options: Options) -> Snapshots {
   // Each catalog comes from its own option's file.
@@ -31,8 +34,18 @@ fn read_snapshots(options: Options) -> Snapshots {
 
   // Storage is what the listings gave, unchanged.
   claim if succeeds {
-    any inputs.read_storage(files, _) returned found {
-      identical(files, options.listings) and identical(found, result.storage)
+    any inputs.read_storage(files, may_be_empty, _) returned found {
+      identical(files, options.listings)
+        and may_be_empty == options.may_be_empty
+        and identical(found, result.storage)
+    }
+  }
+
+  // Unless it's allowed, a site that's being checked is never missing from a catalog.
+  claim if succeeds {
+    every site in result.storage.listed_sites {
+      options.may_be_empty.has(site)
+        or (result.before.has_row_for(site) and result.after.has_row_for(site))
     }
   }
 
@@ -56,7 +69,7 @@ fn read_snapshots(options: Options) -> Snapshots {
   inputs.refuse_shared_pipe([options.rules, options.before, options.after] + listing_files)
 
   sites = inputs.read_sites(options.rules)
-  storage = inputs.read_storage(options.listings, sites)
+  storage = inputs.read_storage(options.listings, options.may_be_empty, sites)
   before = inputs.read_catalog(options.before, sites)
   after = inputs.read_catalog(options.after, sites)
   snapshots = Snapshots { before, storage, after }

@@ -141,6 +141,60 @@ test "an empty listing doesn't make files lost, even beside a full one" with sce
   })
 }
 
+// What a catalog has for CERN. Only a row's site field counts, and not its address.
+table Rows      | text: Str                              | has_site: Bool {
+  mapped        | "a\tCERN\troot://eos.example//eos/a\n" | true
+  uninterpreted | "a\tCERN\tn/a\n"                       | true
+  misfiled      | "a\tRAL\troot://eos.example//eos/a\n"  | false
+  unknown_site  | "a\tcern\tn/a\n"                       | false
+  empty_lines   | "\u{feff}\n\r\n"                       | false
+  nothing       | ""                                     | false
+}
+
+table Paths   | text: Str        | has_path: Bool {
+  one         | "/eos/a\n"       | true
+  empty_lines | "\u{feff}\n\r\n" | false
+  nothing     | ""               | false
+}
+
+test "a site is checked only if each input has something for it, or it's allowed to be empty" (
+  before: Rows,
+  after: Rows,
+  disk: Paths,
+  tape: Paths,
+) with scenarios {
+  // Each input falls short alone, and then with the others.
+  inputs = each(
+    (before, Rows.mapped, Paths.one, Paths.one),
+    (Rows.mapped, after, Paths.one, Paths.one),
+    (Rows.mapped, Rows.mapped, disk, Paths.one),
+    (Rows.mapped, Rows.mapped, Paths.one, tape),
+    (before, after, disk, tape),
+  )
+
+  files: [(Str, Str, Str, Bool); 4] = [
+    ("before", "row", inputs.0.text, inputs.0.has_site),
+    ("after", "row", inputs.1.text, inputs.1.has_site),
+    ("cern", "path", inputs.2.text, inputs.2.has_path),
+    ("tape", "path", inputs.3.text, inputs.3.has_path),
+  ]
+
+  with_tool(() => {
+    var refusals = List<CommandResult>()
+    for (file, what, text, is_enough) in files {
+      write_file(file, text)
+      if not is_enough { refusals.push(nothing_for("CERN", file, what)) }
+    }
+
+    write_file("ral", "")
+    command = "{arguments} --listing RAL=ral --listing CERN=tape --allow-empty RAL"
+    allowed = run_command("{command} --allow-empty CERN")
+    expect allowed.exit_code is 0 | 1
+    run = run_command(command)
+    expect if refusals.is_empty() { run == allowed } else { refusals.has(run) }
+  })
+}
+
 test "a name that ends in a line break doesn't hide a loss" with scenarios {
   with_tool(() => {
     write_file("after", "{row}b\tCERN\troot://eos.example//eos/b\n")
