@@ -32,11 +32,13 @@ The exit code is 0 if nothing but transfers was found, 1 for any other finding, 
 An upload that begins before the listing and isn't registered until after the second catalog looks like an orphan. So leave more time on each side of the listing than your slowest transfer takes.
 
 ## Inputs
-[example/](example) has one of each. They may be pipes, but check that each writer succeeded: an empty catalog is believed, and two of them make every stored file an orphan.
+[example/](example) has one of each. They may be pipes, but check that each writer succeeded: a dump that stops between two lines can't be told from a whole one.
 
 - **A catalog** has a line for each address: the logical file's name, the site and the address, with tabs between them.
 - **A listing** has the absolute path of every file in a site's folders, one to a line, as `find /eos -type f` prints them, with no empty lines between or after them. Give `--listing` for each site that you want checked.
 - **The rules** give each site some address prefixes, and the storage folder that each leads to. The longest prefix that matches is used. `ignored_parameters` names the query parameters that don't change which file is meant.
+
+For each site with a `--listing`, both catalogs must have a row that names the site, even if its address is uninterpreted, and each of its listing files must have a path. Otherwise there's no report. If a site really is new, retired or wiped, `--allow-empty SITE` lifts these checks for that site alone, and its empty inputs are believed. The option can be repeated, and has to name a listed site.
 
 ## Addresses
 The protocols are `root`, `roots`, `xroot`, `xroots`, `srm`, `gsiftp`, `http`, `https`, `dav`, `davs`, `dcap` and `gsidcap`. Each protocol, host and port needs its own rule.
@@ -60,6 +62,7 @@ The proofs start from the rules as they were loaded, the lines as they were read
 **Catalogs and listings**
 - Each row becomes a copy at the path that its address maps to, or is kept as uninterpreted if it maps to none. Adding rows to a catalog adds nothing else, and two addresses that map to one path are one copy.
 - Storage has exactly the paths that the listings' lines gave. A bad row or path is never skipped.
+- Unless `--allow-empty` names it, there's no report if a listed site has no row in one of the catalogs, or no path in one of its listing files.
 
 **Findings**
 - A copy is printed as `lost` exactly when both catalogs list it, and its site was listed without it.
@@ -75,6 +78,7 @@ The proofs start from the rules as they were loaded, the lines as they were read
 Python's split of each address is checked on every call: if the parts don't spell the address again, it's uninterpreted. That check is itself only tested, and so are these:
 - Loading the rules from JSON, and reading a file as lines, including which site each listing belongs to.
 - That good input is accepted, and that one pipe is never read twice.
+- That `--allow-empty` does lift the checks and has to name a listed site, and the words of each refusal.
 - Finding a host under invalid or repeated escapes, and noticing an inner address that has lost a slash.
 - Each protocol's default port and family, and that a host's case doesn't matter.
 - That an address with a query, an escape or a `:/` in its path is accepted when it should be. For any other, that's proved.

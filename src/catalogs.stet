@@ -49,8 +49,25 @@ pub fn Catalog.has_file_at(self, place: Place) -> Bool {
 
 // A row counts for the site that it names, wherever its address leads.
 pub spec fn Catalog.has_row_for(self, site: Text) -> Bool {
-  (any name: Text, place: Place { place.site == site and @lists(name, place) })
+  (any place, _ in @names { place.site == site })
     or (any each in @uninterpreted { each.row.site == site })
+}
+
+pub fn Catalog.named_sites(self) -> Set<Text> {
+  claim every site: Text { result.has(site) == @has_row_for(site) }
+
+  var named = Set.of(@uninterpreted.map(each => each.row.site))
+  for place, _ in @names {
+    invariant every site: Text {
+      named.has(site)
+        == ((any done, _ in @names { done.site == site and not _rest.has(done) })
+          or (any each in @uninterpreted { each.row.site == site }))
+    }
+
+    named.add(place.site)
+  }
+
+  named
 }
 
 // Returns where each of these files has its copies. A file with none has no entry.
@@ -92,6 +109,10 @@ pub fn Catalog.add_rows(edit self, rows: [Row], sites: Sites) {
     asked == rows.map(row => row.address) and @extends(old self, rows, splits, sites)
   }
 
+  claim every site: Text {
+    @has_row_for(site) == ((old self).has_row_for(site) or any row in rows { row.site == site })
+  }
+
   // No row is dropped, and what was known stays known.
   claim every row in rows { @accounts_for(row) }
   claim @keeps_all_of(old self)
@@ -114,6 +135,9 @@ fn Catalog.add_split_rows(edit self, rows: [Row], splits: [Parts?], sites: Sites
   claim @extends(old self, rows, splits, sites)
   claim every row in rows { @accounts_for(row) }
   claim @keeps_all_of(old self)
+  claim every site: Text {
+    @has_row_for(site) == ((old self).has_row_for(site) or any row in rows { row.site == site })
+  }
 
   for index, row in rows { @add_row(row, splits[index], sites) }
 }
@@ -193,6 +217,10 @@ fn Catalog.add_row(edit self, row: Row, split: Parts?, sites: Sites) {
 
   claim every site: Text {
     @doubted_sites.has(site) == ((old @doubted_sites).has(site) or row.doubts(site, split, sites))
+  }
+
+  claim every site: Text {
+    @has_row_for(site) == ((old self).has_row_for(site) or site == row.site)
   }
 
   claim @accounts_for(row)

@@ -60,6 +60,12 @@ pub fn read_catalog(file: cli.File, sites: Sites) -> Catalog {
       not was_parsed(row) or is_taken_in(row, catalog, sites) or batch.has(row)
     }
 
+    invariant every site: Text {
+      if catalog.has_row_for(site) {
+        any Row.parse(_, _) returned row { row.site == site }
+      }
+    }
+
     row = Row.parse(lines.line_number, line) catch _ {
       fail lines.refusal("expected a name, a site and an address, with tabs between")
     }
@@ -85,6 +91,21 @@ spec fn is_taken_in(row: Row, catalog: Catalog, sites: Sites) -> Bool {
       asked.get(i) == some(row.address) and catalog.reflects(row, split, sites)
     }
   }
+}
+
+pub fn refuse_missing_site(file: cli.File, catalog: Catalog, needed: Set<Text>) {
+  claim succeeds == every site in needed { catalog.has_row_for(site) }
+
+  named = catalog.named_sites()
+  for site in needed {
+    if not named.has(site) { fail nothing_for(site, file, "row") }
+  }
+}
+
+// A dump that failed leaves an empty file, which would make files look lost or orphaned.
+fn nothing_for(site: Str, file: cli.File, what: Str) -> BadInput {
+  advice = "If that site really is new, retired or wiped, give --allow-empty {site}"
+  BadInput { message: "{file}: it has no {what} for {site}. {advice}" }
 }
 
 // Each listing comes with the name of its site. A site's listing may be in several files.
@@ -121,12 +142,15 @@ pub fn read_storage(files: [(Text, cli.File)], may_be_empty: [Text], sites: Site
     }
 
     storage.listed_sites.add(site)
-    var lines = Lines.open(file)
+    var lines = Lines.open(file), has_path = false
     while lines.next_path() is some(line) {
       place = listings.parse_line(line, site, sites) catch e { fail lines.refusal(e.message) }
 
       storage.files.put(place)
+      has_path = true
     }
+
+    if not has_path and not may_be_empty.has(site) { fail nothing_for(site, file, "path") }
   }
 
   storage

@@ -65,6 +65,12 @@ fn read_snapshots(options: Options) -> Snapshots {
     fail BadInput { message: "--before and --after are the same file" }
   }
 
+  for site in options.may_be_empty {
+    if not options.listings.any(((listed, _)) => listed == site) {
+      fail BadInput { message: "--allow-empty names {site}, which has no --listing" }
+    }
+  }
+
   listing_files = options.listings.map(((_, file)) => copy file)
   inputs.refuse_shared_pipe([options.rules, options.before, options.after] + listing_files)
 
@@ -72,6 +78,10 @@ fn read_snapshots(options: Options) -> Snapshots {
   storage = inputs.read_storage(options.listings, options.may_be_empty, sites)
   before = inputs.read_catalog(options.before, sites)
   after = inputs.read_catalog(options.after, sites)
+  needed = storage.listed_sites.difference(Set.of(options.may_be_empty))
+  inputs.refuse_missing_site(options.before, before, needed)
+  inputs.refuse_missing_site(options.after, after, needed)
+
   snapshots = Snapshots { before, storage, after }
   if (snapshots.storage.listed_folder() else snapshots.unentered_folder()) is some(folder) {
     fail BadInput { message: "the listing for {folder.site} has a folder in it: {folder.path}" }

@@ -4,6 +4,7 @@ import ./grid
 import ./model { Damage, File, Filing, Folder, Leaves, Style, World }
 
 const arguments = "--rules rules --before before --listing CERN=cern --after after"
+const allowing_empty = arguments + " --allow-empty CERN"
 const row = "a\tCERN\troot://eos.example//eos/a\n"
 
 const all_clear = CommandResult {
@@ -40,16 +41,18 @@ test "a loss and an orphan are reported" with scenarios {
   })
 }
 
-test "an empty listing means that everything is lost" with scenarios {
+test "an empty listing that's allowed means that everything is lost" with scenarios {
   with_tool(() => {
     write_file("cern", "")
-    expect run_command(arguments).stdout == "lost\tCERN\t/eos/a\ta\tno surviving copy\n"
+    expect run_command(allowing_empty).stdout == "lost\tCERN\t/eos/a\ta\tno surviving copy\n"
   })
 }
 
 test "a site's listing may be in several files" with scenarios {
   with_tool(() => {
     write_file("more", "")
+    expect run_command("{allowing_empty} --listing CERN=more") == all_clear
+    write_file("more", "/eos/a\n")
     expect run_command("{arguments} --listing CERN=more") == all_clear
   })
 }
@@ -73,9 +76,9 @@ test "rows on both sides of a batch's end are read" with scenarios {
   })
 }
 
-fn run_with(name: Str, contents: [u8]) -> CommandResult {
+fn run_with(name: Str, contents: [u8], command: Str = arguments) -> CommandResult {
   write_file(name, contents)
-  run_command(arguments)
+  run_command(command)
 }
 
 test "a line is read as it is, with no comments and no trimming" with scenarios {
@@ -138,6 +141,43 @@ test "an empty listing doesn't make files lost, even beside a full one" with sce
     write_file("tape", "")
     expect run_command("{arguments} --listing CERN=tape") == nothing_for("CERN", "tape", "path")
     expect run_with("cern", "") == nothing_for("CERN", "cern", "path")
+  })
+}
+
+test "a new site can be allowed, beside one whose only address is uninterpreted" with scenarios {
+  address = "root://desy.example/store/x"
+  why = "none of its site's rules covers it"
+  with_tool(() => {
+    write_file("before", "x\tDESY\t{address}\n")
+    write_file("after", "{row}x\tDESY\t{address}\n")
+    write_file("cern", "/eos/a\n/eos/old\n")
+    run = run_with("desy", "/pnfs/x\n", "{allowing_empty} --listing DESY=desy")
+    expect run.exit_code == 1
+    expect run.stdout.lines() == [
+      "orphan\tCERN\t/eos/old\t-\tdeletion suggested",
+      "unmatched\tDESY\t/pnfs/x\t-\tkeep: an uninterpreted address may name it",
+      "uninterpreted\tDESY\t{address}\tx\tbefore, line 1: {why}",
+      "uninterpreted\tDESY\t{address}\tx\tafter, line 2: {why}",
+      "in-transit\tCERN\t/eos/a\ta\tarriving, in the listing",
+    ]
+  })
+}
+
+test "allowing one site to be empty doesn't allow another" with scenarios {
+  with_tool(() => {
+    write_file("before", "")
+    write_file("after", row + desy_row)
+    expect run_with("desy", "/pnfs/x\n", "{allowing_empty} --listing DESY=desy")
+      == nothing_for("DESY", "before", "row")
+  })
+}
+
+test "--allow-empty can be repeated, and has to name a listed site" with scenarios {
+  site = each("DESY", "FNAL", "cern")
+  with_tool(() => {
+    expect run_command("{allowing_empty} --allow-empty CERN") == all_clear
+    expect run_command("{allowing_empty} --allow-empty {site}")
+      == refusal("--allow-empty names {site}, which has no --listing")
   })
 }
 
@@ -223,7 +263,7 @@ test "a listing is refused, or read as just the files that were printed" (marks:
   with_tool(() => {
     write_file("before", "")
     write_file("after", "")
-    run = run_with("cern", each(odd + plain, plain + odd))
+    run = run_with("cern", each(odd + plain, plain + odd), allowing_empty)
     if tail.ends_with(" ") or tail.bytes.any(byte => byte < ' ') {
       expect run.exit_code == 2 and run.stdout.is_empty()
     } else {
@@ -245,7 +285,8 @@ test "a folder that the listing didn't enter isn't suggested for deletion" with 
 test "a damaged address under the wrong site doesn't get its file deleted" with scenarios {
   with_tool(() => {
     write_file("before", "")
-    expect run_with("after", "a\tRAL\troot://eos.example:x//eos/a\n").stdout.lines()[0]
+    expect run_with("after", "a\tRAL\troot://eos.example:x//eos/a\n", allowing_empty).stdout
+        .lines()[0]
       == "unmatched\tCERN\t/eos/a\t-\tkeep: an uninterpreted address may name it"
   })
 }
@@ -258,7 +299,7 @@ test "a proxied address doesn't get its file deleted at the origin" with scenari
 
   with_tool(() => {
     write_file("before", "")
-    expect run_with("after", "a\tRAL\t{address}\n").stdout.lines()[0]
+    expect run_with("after", "a\tRAL\t{address}\n", allowing_empty).stdout.lines()[0]
       == "unmatched\tCERN\t/eos/a\t-\tkeep: an uninterpreted address may name it"
   })
 }
@@ -272,7 +313,7 @@ test "escapes don't hide whose an uninterpreted address is" with scenarios {
 
   with_tool(() => {
     write_file("before", "")
-    expect run_with("after", "a\tRAL\t{address}\n").stdout.lines()[0]
+    expect run_with("after", "a\tRAL\t{address}\n", allowing_empty).stdout.lines()[0]
       == "unmatched\tCERN\t/eos/a\t-\tkeep: an uninterpreted address may name it"
   })
 }
@@ -301,7 +342,7 @@ test "a wrong command line or wrong rules are refused" with scenarios {
 
 test "a reader that goes away ends the tool with 141" with scenarios {
   with_tool(() => {
-    write_file("cern", "")
+    write_file("cern", "/eos/b\n")
     process = start_command(arguments)
     process.close_output()
     expect process.wait_for_exit(1m) == 141
@@ -315,7 +356,8 @@ fn run_in(world: World) -> CommandResult {
   write_file("cern", world.listing("CERN"))
   write_file("ral", world.listing("RAL"))
   write_file("ppd", world.listing("PPD"))
-  run_command("{arguments} --listing RAL=ral --listing PPD=ppd")
+  allowed = world.empty_sites().map(site => " --allow-empty {site}").join("")
+  run_command("{arguments} --listing RAL=ral --listing PPD=ppd{allowed}")
 }
 
 // The model doesn't say why an address is uninterpreted.

@@ -230,6 +230,15 @@ pub fn World.listing(self, site: Str) -> Text {
   @stored.filter(file => file.site() == site).map(file => "{@path(file)}\n").join("")
 }
 
+// Returns the listed sites that a catalog or a listing has nothing for.
+pub fn World.empty_sites(self) -> List<Text> {
+  Site.all.filter(site => site.is_listed).map(site => Text(site.label)).filter(site => {
+    not @lines(:before).any(line => line.named_site() == site)
+      or not @lines(:after).any(line => line.named_site() == site)
+      or not @stored.any(file => file.site() == site)
+  })
+}
+
 fn World.lists(self, timing: Timing, name: Name, file: File) -> Bool {
   @lines(timing).any(line => line.name == name and line.file == file and line.is_understood())
 }

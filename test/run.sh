@@ -54,8 +54,14 @@ done
 
 # Each may have its own, and two empty listings may be one device.
 cat cern.txt | { cat after.tsv | expect_exit 1 --after /dev/stdin --listing CERN=/dev/fd/3 \
-  --listing CERN=/dev/null --listing DESY=/dev/null > out; } 3<&0
+  --listing CERN=/dev/null --listing DESY=/dev/null --allow-empty CERN --allow-empty DESY \
+  > out; } 3<&0
 diff expected out
+
+# A dump that failed leaves its pipe empty.
+false | expect_exit 2 --after /dev/stdin > out
+test ! -s out
+grep -qF -e '--allow-empty' err
 
 expect_exit 2 --after missing > out
 test ! -s out

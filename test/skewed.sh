@@ -11,7 +11,7 @@ rows() { awk -v count=$count -v form="$1" 'BEGIN { for (i = 0; i < count; i++) p
 # Takes the two catalogs, the listing, and the summary that they should give.
 expect_summary() {
   timeout 60 "$PROGRAM" --rules rules.json --before "$1" --after "$2" --listing CERN="$3" \
-    > out 2> summary || test $? = 1
+    --allow-empty CERN > out 2> summary || test $? = 1
   echo "CERN: $4" | diff - summary
 }
 
