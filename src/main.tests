@@ -318,6 +318,26 @@ test "escapes don't hide whose an uninterpreted address is" with scenarios {
   })
 }
 
+test "a cataloged folder's files aren't suggested for deletion" with scenarios {
+  rows = "d\tCERN\troot://eos.example//eos/d\nk\tCERN\troot://eos.example//eos/d/k\n"
+  with_tool(() => {
+    write_file("before", "{rows}e\tCERN\troot://eos.example//eos/e\n")
+    write_file("after", rows)
+    run = run_with("cern", "/eos/e/c\n/eos/d/sub/b\n/eos/dx\n/eos/d/k\n/eos/d/a\n")
+    expect run.stdout.lines() == [
+      "lost\tCERN\t/eos/d\td\tno surviving copy",
+      "orphan\tCERN\t/eos/dx\t-\tdeletion suggested",
+      "unmatched\tCERN\t/eos/d/a\t-\tkeep: a catalog lists a folder above it",
+      "unmatched\tCERN\t/eos/d/sub/b\t-\tkeep: a catalog lists a folder above it",
+      "unmatched\tCERN\t/eos/e/c\t-\tkeep: a catalog lists a folder above it",
+      "in-transit\tCERN\t/eos/e\te\tleaving, not in the listing",
+    ]
+
+    expect run.stderr == "CERN: 1 lost, 1 orphan, 3 unmatched, 0 uninterpreted, 1 in-transit\n"
+    expect run.exit_code == 1
+  })
+}
+
 test "a path below a cataloged file is simply lost" with scenarios {
   rows = "{row}b\tCERN\troot://eos.example//eos/a/b\n"
   with_tool(() => {
