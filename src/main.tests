@@ -421,6 +421,7 @@ test "no file that a catalog means is suggested for deletion, however it's spell
     stdout = run_in(world).stdout
     for entry in world.entries {
       expect not stdout.contains("orphan\t{entry.file.site()}\t{world.path(entry.file)}\t")
+      expect not stdout.contains("orphan\t{entry.file.site()}\t{world.path(entry.file)}/")
     }
   })
 }

@@ -40,6 +40,7 @@ pub table Folder | site: Site | path: Str {
 }
 
 // Each folder has two files. A careless reading of an address would take one for the other.
+// The second may be a dataset, which a catalog lists as a file, and storage has only as a folder.
 pub table Leaves | first: Str  | second: Str {
   plain          | "x"         | "y"
   letter_case    | "x"         | "X"
@@ -54,6 +55,8 @@ pub table Leaves | first: Str  | second: Str {
   dots           | ".x"        | "..x"
   blank          | "x"         | " x"
   punctuation    | "a:b@c=\\d" | "100%"
+  dataset        | "d/e/x"     | "d"
+  beside_dataset | "dx/y"      | "d"
 }
 
 pub data File { folder: Folder, is_second: Bool }
@@ -226,8 +229,16 @@ pub fn World.catalog(self, timing: Timing) -> Text {
     .join("")
 }
 
+fn World.is_below(self, file: File, other: File) -> Bool {
+  file.site() == other.site() and @path(file).starts_with("{@path(other)}/")
+}
+
+fn World.is_dataset(self, file: File) -> Bool { @is_below(File { ..file, is_second: false }, file) }
+
+fn World.stored_files(self) -> List<File> { @stored.filter(file => not @is_dataset(file)) }
+
 pub fn World.listing(self, site: Str) -> Text {
-  @stored.filter(file => file.site() == site).map(file => "{@path(file)}\n").join("")
+  @stored_files().filter(file => file.site() == site).map(file => "{@path(file)}\n").join("")
 }
 
 // Returns the listed sites that a catalog or a listing has nothing for.
@@ -235,7 +246,7 @@ pub fn World.empty_sites(self) -> List<Text> {
   Site.all.filter(site => site.is_listed).map(site => Text(site.label)).filter(site => {
     not @lines(:before).any(line => line.named_site() == site)
       or not @lines(:after).any(line => line.named_site() == site)
-      or not @stored.any(file => file.site() == site)
+      or not @stored_files().any(file => file.site() == site)
   })
 }
 
@@ -243,7 +254,9 @@ fn World.lists(self, timing: Timing, name: Name, file: File) -> Bool {
   @lines(timing).any(line => line.name == name and line.file == file and line.is_understood())
 }
 
-fn World.is_seen(self, file: File) -> Bool { file.folder.site.is_listed and @stored.has(file) }
+fn World.is_seen(self, file: File) -> Bool {
+  file.folder.site.is_listed and @stored.has(file) and not @is_dataset(file)
+}
 
 fn World.is_lost(self, name: Name, file: File) -> Bool {
   file.folder.site.is_listed
@@ -310,6 +323,8 @@ pub fn World.findings(self) -> List<Text> {
     if @is_seen(file) and not lines.any(line => line.file == file and line.is_understood()) {
       if @is_doubted(file.folder.site) {
         unmatched.push("unmatched\t{place}\t-\tkeep: an uninterpreted address may name it")
+      } else if lines.any(line => @is_below(file, line.file) and line.is_understood()) {
+        unmatched.push("unmatched\t{place}\t-\tkeep: a catalog lists a folder above it")
       } else {
         orphans.push("orphan\t{place}\t-\tdeletion suggested")
       }

@@ -57,3 +57,66 @@ test "the summary says where deletions are withheld" {
     "RAL: 0 lost, 2 orphan, 0 unmatched, 0 uninterpreted, 0 in-transit",
   ]
 }
+
+// One name begins the others, and they sort on both sides of a slash.
+table Name | text: Str {
+  short    | "d"
+  dotted   | "d.1"
+  long     | "dx"
+}
+
+data Node { is_at_ral: Bool, top: Name, below: List<Name> }
+
+fn Node.site(self) -> Str {
+  if @is_at_ral { "RAL" } else { "CERN" }
+}
+
+fn Node.path(self) -> Text { "/{@top.text}" + @below.map(name => "/{name.text}").join("") }
+
+fn Node.stored_path(self) -> Text {
+  (if @is_at_ral { "/ceph" } else { "/eos" }) + @path()
+}
+
+fn Node.row(self) -> Text {
+  prefix = if @is_at_ral { "gsiftp://ral.example" } else { "root://eos.example//eos" }
+  "a {@site()} {prefix}{@path()}"
+}
+
+fn Node.is_at_or_above(self, other: Node) -> Bool {
+  other.is_at_ral == @is_at_ral
+    and other.top == @top
+    and other.below.first_items(@below.size) == @below
+}
+
+test "a stored file is an orphan only if nothing at or above it is cataloged" (
+  before: List<Node>,
+  after: List<Node>,
+  others: List<Node>,
+  tail: List<Name>,
+) {
+  cataloged = before + after
+  stored = others + cataloged.map(node => Node { ..node, below: node.below + tail })
+  is_ral_doubted = each(false, true)
+  snapshots = snapshots_of(
+    before.map(node => node.row()),
+    stored.map(node => "{node.site()} {node.stored_path()}"),
+    after.map(node => node.row()) + if is_ral_doubted { ["b RAL n/a"] } else { [] },
+  )
+
+  var expected = Set<Text>()
+  for node in stored.filter(node => not cataloged.has(node)) {
+    place = "{node.site()}\t{node.stored_path()}\t-"
+    expected.add(
+      if node.is_at_ral and is_ral_doubted {
+        "unmatched\t{place}\tkeep: an uninterpreted address may name it\n"
+      } else if cataloged.any(folder => folder.is_at_or_above(node)) {
+        "unmatched\t{place}\tkeep: a catalog lists a folder above it\n"
+      } else {
+        "orphan\t{place}\tdeletion suggested\n"
+      }
+    )
+  }
+
+  strays = findings(snapshots).filter(finding => finding.kind is :orphan | :unmatched)
+  expect strays.map(finding => finding.line()) == expected.keys().sorted()
+}

@@ -131,10 +131,13 @@ pub fn Snapshots.is_doubted(self, site: Text) -> Bool {
 pub fn Snapshots.orphans(self) -> List<Place> {
   claim every place: Place { result.has(place) == @is_orphan(place) }
 
-  // Deleting an orphan never takes a copy from any file, even one that's only just arrived.
+  // Deleting an orphan never takes a copy, or a part of one, from any file or dataset, even one
+  // that's only just arrived.
   claim every place in result {
-    every name: Text {
-      not @before.lists(name, place) and not @after.lists(name, place)
+    every name: Text, listed: Place {
+      if @before.lists(name, listed) or @after.lists(name, listed) {
+        place != listed and not place.is_below(listed)
+      }
     }
   }
 
@@ -147,13 +150,13 @@ pub fn Snapshots.orphans(self) -> List<Place> {
   @strays().filter(place => not @is_doubted(place.site)).sorted()
 }
 
-// The file that a row of either catalog leads to is never suggested for deletion. If the row leads
-// nowhere, nor is anything at its site, or at a site whose host is in its address.
+// Nothing at or below the path that a row of either catalog leads to is suggested for deletion. If
+// the row leads nowhere, nor is anything at its site, or at a site whose host is in its address.
 pub proof fn Snapshots.spares(self, row: Row, split: Parts?, sites: Sites, place: Place) {
   require @before.reflects(row, split, sites) or @after.reflects(row, split, sites)
   require @is_orphan(place)
   claim if sites.resolve(row.site, row.address, split) returns path {
-    place.site != row.site or place.path != path
+    place.site != row.site or (place.path != path and not place.path.is_below(path))
   } else {
     place.site != row.site and not sites.has_host_in(place.site, row.address, split)
   }
