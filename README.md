@@ -20,12 +20,14 @@ Each finding is a line of five fields, with tabs between them: its kind, the sit
 | Kind | Meaning |
 |-|-|
 | `lost` | Both catalogs list this copy, and the site's listing doesn't. |
-| `orphan` | Storage has it, and neither catalog lists it. These are the deletion suggestions. |
-| `unmatched` | It would be an orphan, but the site has an uninterpreted address. |
+| `orphan` | Storage has it, and neither catalog lists it or a folder above it. These are the deletion suggestions. |
+| `unmatched` | It would be an orphan, but the site has an uninterpreted address, or else a catalog lists a folder above it. |
 | `uninterpreted` | This address wasn't mapped to a path. The details say why. |
 | `in-transit` | Only one catalog lists this copy, so it was arriving or leaving. |
 
 An uninterpreted address counts against the site that its line names, and against any site whose host appears in it, even if it's too damaged to split.
+
+A dataset may be registered as one folder. The stored files below it, at any depth, are kept as `unmatched` unless they're cataloged too. The folder's own path is still lost or in transit, since no file is there.
 
 The exit code is 0 if nothing but transfers was found, 1 for any other finding, 2 for bad input, which gives no report, and 3 if the report couldn't be written.
 
@@ -66,7 +68,7 @@ The proofs start from the rules as they were loaded, the lines as they were read
 
 **Findings**
 - A copy is printed as `lost` exactly when both catalogs list it, and its site was listed without it.
-- A stored file is printed as an `orphan` exactly when neither catalog lists it, and no uninterpreted address counts against its site. No orphan has a listed or cataloged file below it.
+- A stored file is printed as an `orphan` exactly when neither catalog lists it or a path above it at its site, and no uninterpreted address counts against its site. No orphan has a listed or cataloged file below it.
 - A lost file's surviving copies are exactly the stored files that the later catalog gives it and a listing shows, each counted once.
 - A loss says "no surviving copy" exactly when the later catalog has only lost copies for the file, and no uninterpreted address. It says "no copy seen" exactly when none survives otherwise.
 - Losses lead the report, in order of how many copies survive, so those with none come first.

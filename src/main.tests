@@ -338,6 +338,16 @@ test "a cataloged folder's files aren't suggested for deletion" with scenarios {
   })
 }
 
+test "a listing's folder is refused even if it's cataloged, or inside one that is" with scenarios {
+  with_tool(() => {
+    expect run_with("cern", "/eos/a\n/eos/a/b\n")
+      == refusal("the listing for CERN has a folder in it: /eos/a")
+    write_file("after", "{row}c\tCERN\troot://eos.example//eos/a/b/c\n")
+    expect run_with("cern", "/eos/a/b\n")
+      == refusal("the listing for CERN has a folder in it: /eos/a/b")
+  })
+}
+
 test "a path below a cataloged file is simply lost" with scenarios {
   rows = "{row}b\tCERN\troot://eos.example//eos/a/b\n"
   with_tool(() => {

@@ -101,10 +101,15 @@ pub fn StoragePath.moved(self, from: StoragePath, to: StoragePath) -> StoragePat
 
 // The top folder has no parent.
 pub fn StoragePath.parent(self) -> StoragePath? {
+  claim never panics
+  claim if result is some(parent) { Text(parent).size < Text(self).size }
   claim every folder: StoragePath {
     @is_below(folder) == (result is some(parent) and (parent == folder or parent.is_below(folder)))
   }
 
   at = try Text(self).find_last('/')
+  prove not appears_at(Text(self), "//", at - 1)
+  prove not Text(self)[..at].ends_with("/")
+  prove not Text(self)[..at].contains("//")
   StoragePath(Text(self)[..at])
 }

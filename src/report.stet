@@ -57,7 +57,7 @@ pub fn findings(snapshots: Snapshots) -> List<Finding> {
   claim result
     == losses.worst_first(snapshots).map(lost)
       + snapshots.orphans().map(orphan)
-      + snapshots.unmatched().map(unmatched)
+      + snapshots.unmatched().map(place => unmatched(place, snapshots))
       + snapshots.before.uninterpreted.map(entry => set_aside(entry, "before"))
       + snapshots.after.uninterpreted.map(entry => set_aside(entry, "after"))
       + snapshots.arriving().map(replica => in_transit(replica, "arriving", snapshots))
@@ -65,7 +65,7 @@ pub fn findings(snapshots: Snapshots) -> List<Finding> {
 
   losses.worst_first(snapshots).map(lost)
     + snapshots.orphans().map(orphan)
-    + snapshots.unmatched().map(unmatched)
+    + snapshots.unmatched().map(place => unmatched(place, snapshots))
     + snapshots.before.uninterpreted.map(entry => set_aside(entry, "before"))
     + snapshots.after.uninterpreted.map(entry => set_aside(entry, "after"))
     + snapshots.arriving().map(replica => in_transit(replica, "arriving", snapshots))
@@ -131,7 +131,7 @@ pub fn print(snapshots: Snapshots) -> Tally {
   prove io.printed() == lines_of(tally.findings)
   print_each(snapshots.orphans(), orphan, edit tally)
   prove io.printed() == lines_of(tally.findings)
-  print_each(snapshots.unmatched(), unmatched, edit tally)
+  print_each(snapshots.unmatched(), place => unmatched(place, snapshots), edit tally)
   prove io.printed() == lines_of(tally.findings)
   print_each(snapshots.before.uninterpreted, entry => set_aside(entry, "before"), edit tally)
   prove io.printed() == lines_of(tally.findings)
@@ -176,8 +176,14 @@ fn orphan(place: Place) -> Finding {
   Finding.at(:orphan, place, "-", "deletion suggested")
 }
 
-fn unmatched(place: Place) -> Finding {
-  Finding.at(:unmatched, place, "-", "keep: an uninterpreted address may name it")
+fn unmatched(place: Place, snapshots: Snapshots) -> Finding {
+  reason = if snapshots.is_doubted(place.site) {
+    "an uninterpreted address may name it"
+  } else {
+    "a catalog lists a folder above it"
+  }
+
+  Finding.at(:unmatched, place, "-", "keep: {reason}")
 }
 
 fn what_is_left(loss: Loss) -> Text {

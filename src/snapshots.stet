@@ -25,6 +25,13 @@ pub spec fn Snapshots.is_orphan(self, place: Place) -> Bool {
     })
     and not @before.doubted_sites.has(place.site)
     and not @after.doubted_sites.has(place.site)
+    and not @has_cataloged_above(place)
+}
+
+spec fn Snapshots.has_cataloged_above(self, place: Place) -> Bool {
+  any folder: Place {
+    (@before.names.has(folder) or @after.names.has(folder)) and place.is_below(folder)
+  }
 }
 
 pub fn Snapshots.lost(self) -> Set<Replica> {
@@ -127,6 +134,52 @@ pub fn Snapshots.is_doubted(self, site: Text) -> Bool {
   @before.doubted_sites.has(site) or @after.doubted_sites.has(site)
 }
 
+// A dataset may be registered as one folder, which then stands for all the files below it.
+fn Snapshots.in_datasets(self, files: [Place]) -> Set<Place> {
+  claim every file: Place {
+    result.has(file) == (files.has(file) and @has_cataloged_above(file))
+  }
+
+  var found = Set<Place>(), known = Map<Place, Bool>()
+  for index, file in files {
+    invariant @are_settled(known)
+    invariant every other: Place {
+      found.has(other) == (files[..index].has(other) and @has_cataloged_above(other))
+    }
+
+    if @is_in_dataset(file, edit known) { found.add(file) }
+  }
+
+  found
+}
+
+// `known` has the answer for each folder that's been passed, so files that share a deep folder
+// don't each walk to the top.
+fn Snapshots.is_in_dataset(self, file: Place, edit known: Map<Place, Bool>) -> Bool {
+  proved require @are_settled(known)
+  claim result == @has_cataloged_above(file)
+  claim @are_settled(known)
+
+  var folder = copy file, passed = List<Place>(), answer = false
+  while folder.path.parent() is some(parent) {
+    decreases Text(folder.path).size
+    invariant @has_cataloged_above(folder) == @has_cataloged_above(file)
+    invariant every each in passed { @has_cataloged_above(each) == @has_cataloged_above(file) }
+
+    folder.path = parent
+    answer = @is_cataloged(folder) or known.get(folder) == some(true)
+    if answer or known.has(folder) { break }
+    passed.push(folder)
+  }
+
+  for each in take passed { known[each] = answer }
+  answer
+}
+
+spec fn Snapshots.are_settled(self, known: Map<Place, Bool>) -> Bool {
+  every folder, answer in known { answer == @has_cataloged_above(folder) }
+}
+
 // Returns the files whose deletion is suggested.
 pub fn Snapshots.orphans(self) -> List<Place> {
   claim every place: Place { result.has(place) == @is_orphan(place) }
@@ -147,7 +200,9 @@ pub fn Snapshots.orphans(self) -> List<Place> {
       and (every each in @after.uninterpreted { each.row.site != place.site })
   }
 
-  @strays().filter(place => not @is_doubted(place.site)).sorted()
+  strays = @strays()
+  kept = @in_datasets(strays)
+  strays.filter(place => not @is_doubted(place.site) and not kept.has(place)).sorted()
 }
 
 // Nothing at or below the path that a row of either catalog leads to is suggested for deletion. If
@@ -160,19 +215,28 @@ pub proof fn Snapshots.spares(self, row: Row, split: Parts?, sites: Sites, place
   } else {
     place.site != row.site and not sites.has_host_in(place.site, row.address, split)
   }
+
+  if sites.resolve(row.site, row.address, split) returns path {
+    listed = Place { site: row.site, path }
+    prove @before.lists(row.name, listed) or @after.lists(row.name, listed)
+    prove not place.is_below(listed)
+  }
 }
 
-// Returns the files that would be orphans, except that an uninterpreted address may name them.
+// Returns the files that would be orphans, except that an uninterpreted address may name them, or
+// that a catalog lists a folder above them.
 pub fn Snapshots.unmatched(self) -> List<Place> {
   claim every place: Place {
     result.has(place)
       == (@storage.files.has(place)
         and not @before.names.has(place)
         and not @after.names.has(place)
-        and @is_doubted(place.site))
+        and (@is_doubted(place.site) or @has_cataloged_above(place)))
   }
 
-  @strays().filter(place => @is_doubted(place.site)).sorted()
+  strays = @strays()
+  kept = @in_datasets(strays)
+  strays.filter(place => @is_doubted(place.site) or kept.has(place)).sorted()
 }
 
 // A copy that's in just one catalog was changing as storage was listed, so it may or may not show.

@@ -32,3 +32,9 @@ rows 'set\tCERN\troot://eos.example//eos/%d\n' | tee copies_again > copies
 rows '/eos/%d\n' | sed 1d > stored
 expect_summary copies copies_again stored \
   "1 lost, 0 orphan, 0 unmatched, 0 uninterpreted, 0 in-transit"
+
+# One cataloged folder holds them all.
+printf 'set\tCERN\troot://eos.example//eos/set\n' | tee folder_again > folder
+rows '/eos/set/raw/%d/events\n' > dataset
+expect_summary folder folder_again dataset \
+  "1 lost, 0 orphan, $count unmatched, 0 uninterpreted, 0 in-transit"
