@@ -83,7 +83,7 @@ Python's split of each address is checked on every call: if the parts don't spel
 - That `--allow-empty` does lift the checks and has to name a listed site, and the words of each refusal.
 - Finding a host under invalid or repeated escapes, and noticing an inner address that has lost a slash.
 - Each protocol's default port and family, and that a host's case doesn't matter.
-- That an address with a query, an escape or a `:/` in its path is accepted when it should be. For any other, that's proved.
+- That an address with a query or an escape is accepted when it should be. For any other, that's proved, unless its path has `://` or a folder named for a protocol and a colon, such as `root:` in any case.
 - That no finding is printed twice, and that a path is printed exactly.
 - The words of the report, including each kind's name, the copies that a loss names, the `unmatched` and `in-transit` lines, and the summary.
 

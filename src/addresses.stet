@@ -196,7 +196,13 @@ spec fn is_ordinary(address: Str, parts: Parts) -> Bool {
     and parts.host != "."
     and parts.query.is_empty()
     and not parts.path.has('%')
-    and not parts.path.contains(":/")
+    and not parts.path.contains("://")
+    and every protocol: Protocol { not has_folder_for(parts.path, protocol) }
+}
+
+// The folder's whole name is the protocol's and a colon, in any case.
+spec fn has_folder_for(path: [u8], protocol: Protocol) -> Bool {
+  path.lower_ascii().contains(['/'] + protocol.name.bytes + [':', '/'])
 }
 
 // In SRM's long form, srm://host/srm/managerv2?SFN=/a, the path only names the web service, and the

@@ -64,7 +64,7 @@ test "web protocols decode their escapes once" {
 }
 
 test "a name that only resembles an address is a name" {
-  path = each("/run:/a", "/a.root:/b", "/root:a/b", "/mc23:root")
+  path = each("/run:/a", "/a.root:/b", "/root:a/b", "/mc23:root", "/2026-03-01T10:/a", "/a/root:")
   expect Text(read("root://se/{path}").path) == path
   expect read("https://se/root%253A%252F%252Fa").path == "/root%3A%2F%2Fa"
 }

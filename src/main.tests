@@ -304,6 +304,17 @@ test "a proxied address doesn't get its file deleted at the origin" with scenari
   })
 }
 
+test "a folder whose name ends in a colon doesn't stop its site's cleanup" with scenarios {
+  rows = "a\tCERN\troot://eos.example//eos/2026-03-01T10:/a\n"
+  with_tool(() => {
+    write_file("before", rows)
+    write_file("after", rows)
+    run = run_with("cern", "/eos/2026-03-01T10:/a\n/eos/old\n")
+    expect run.stdout == "orphan\tCERN\t/eos/old\t-\tdeletion suggested\n"
+    expect run.exit_code == 1
+  })
+}
+
 test "escapes don't hide whose an uninterpreted address is" with scenarios {
   address = each(
     "https://proxy/?url=davs%3A%2F%2Feos.example%2Fdav%2Fa&user=Andr%E9",
