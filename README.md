@@ -42,6 +42,18 @@ An upload that begins before the listing and isn't registered until after the se
 
 For each site with a `--listing`, both catalogs must have a row that names the site, even if its address is uninterpreted, and each of its listing files must have a path. Otherwise there's no report. If a site really is new, retired or wiped, `--allow-empty SITE` lifts these checks for that site alone, and its empty inputs are believed. The option can be repeated, and has to name a listed site.
 
+## Limits
+- Sites that share storage under different hosts must be written as one site. Otherwise each one's files are orphans at the other.
+- An address must not lead to a link. The link would be called lost, and its target an orphan unless that's cataloged too.
+- A cataloged folder keeps only the files below its own storage path, and not those that a longer prefix maps elsewhere.
+- One stored name with a control character or a final blank stops the whole report, and so does one that isn't UTF-8.
+
+This command, for GNU find, leaves out the paths with a control character or a final blank. Its last line covers Unicode's control characters, line separators and direction marks. The files that it leaves out aren't checked.
+
+    LC_ALL=C find /eos -type f ! -path '*[[:cntrl:]]*' ! -name '* ' \
+      -regextype posix-extended \
+      ! -regex "$(printf '.*(\302[\200-\237]|\330\234|\342\200[\216\217\250-\256]|\342\201[\246-\251]).*')"
+
 ## Addresses
 The protocols are `root`, `roots`, `xroot`, `xroots`, `srm`, `gsiftp`, `http`, `https`, `dav`, `davs`, `dcap` and `gsidcap`. Each protocol, host and port needs its own rule.
 
