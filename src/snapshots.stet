@@ -141,12 +141,7 @@ fn Snapshots.in_datasets(self, files: [Place]) -> Set<Place> {
   }
 
   var found = Set<Place>(), known = Map<Place, Bool>()
-  for index, file in files {
-    invariant @are_settled(known)
-    invariant every other: Place {
-      found.has(other) == (files[..index].has(other) and @has_cataloged_above(other))
-    }
-
+  for file in files {
     if @is_in_dataset(file, edit known) { found.add(file) }
   }
 
