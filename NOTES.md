@@ -1,35 +1,43 @@
 # Notes
 
 ## Open questions
-- **Should a cataloged folder keep files that are below its address, but not below its storage path?** It doesn't, since the rule compares storage paths. Say that one rule maps `root://h//eos/` to `/eos`, and another maps `root://h//eos/d/tape/` to `/castor`. If a catalog lists `root://h//eos/d`, then `/eos/d/a` is kept, but `/castor/b` is suggested for deletion, though its address is `root://h//eos/d/tape/b`. The safer answer is to call such a folder's address uninterpreted, which would stop its site's cleanup.
+- **Should a copy be checked against the values of its file's other copies?** It isn't, since only rows for one stored file are pooled. Say that the later catalog gives a file the size 20 at CERN and `-` at DESY, and DESY's listing says 10. DESY's copy is still called surviving. The safer answer is to call it unchecked.
+- **Is an empty size or checksum field "absent"?** It's taken not to be, so it exits with 2. A value is absent only if its file doesn't have the two fields. A dump that writes a null as nothing has to write `-`.
 
 ## Rules that must always hold
 1. A file is called lost only if both catalogs list it and storage doesn't have it, and no such file is left out.
 2. A file is called an orphan only if neither catalog lists it, so I'm never told to delete a transfer in progress.
 3. A site with uninterpreted addresses gets no deletion suggestions.
 4. Two addresses for the same stored file count as one copy.
-5. Files with no surviving copy come first.
+5. Files with no surviving copy come first, whether they're lost or damaged.
 6. No address is guessed at or dropped: it leads to one storage path, or it's reported as uninterpreted.
 7. Unless I allow it for that site, I get no report when a catalog or a listing has nothing for a site that I'm checking.
 8. I'm never told to delete a file that either catalog lists, or one below a path that either lists.
+9. A copy is called damaged only if storage contradicts a value that both catalogs give, and it's never suggested for deletion.
+10. A copy whose size or checksum contradicts the later catalog is never called surviving.
 
 ## Other rules
 - A site's host is looked for anywhere in an uninterpreted address, by whole labels, in any case, as it's written or under any number of `%` escapes. If the rules know neither the site that its line names nor the host that Python finds, it counts against all sites.
 - An address with no known host counts only against the known site that its line names. So if that's the wrong site, and the address is a bare path or uses an alias, its file is suggested for deletion.
 - A suffix such as FTP's `;type=i` is part of a file's name.
 - Storage is taken to be a file system, so `a//b` is `a/b`, and all of one site's hosts lead to the same one.
-- A copy at a site with no listing, or one that was registered too late to be listed, is "unchecked" and not surviving. A copy that the later catalog has dropped is neither.
+- A copy at a site with no listing, one that was registered too late to be listed, or one whose listing contradicts the later catalog, is "unchecked" and not surviving. A copy that's damaged, or that the later catalog has dropped, is neither.
 - A missing path that the two catalogs give to different files is in transit, and not lost. So a lost file that's renamed between them waits for the next run.
-- Among losses with as many surviving copies, those with fewer unchecked copies come first, then those with no uninterpreted address in the later catalog, and then they go by name.
+- Lost and damaged copies are both losses, and are ranked together. Among losses with as many surviving copies, those with fewer unchecked copies come first, then those with no uninterpreted address in the later catalog, and then they go by name, site and path.
 - A loss says "no surviving copy" only if the later catalog has nothing else for the file that could be one. Otherwise it says "no copy seen". An uninterpreted address is never counted as a copy.
 - A copy whose address is interpreted in only one catalog is reported as in transit, beside the uninterpreted address.
 - Uninterpreted addresses are reported for all sites, listed or not. The other findings are only for listed sites.
 - A file below a cataloged path says `keep: a catalog lists a folder above it`, unless an uninterpreted address counts against its site. Whole names are compared, so `/eos/dx` isn't below `/eos/d`. All `unmatched` lines go together, by site and then path.
 - Several `--listing` options for one site are merged.
+- Pooled values that disagree are refused even at a site with no listing. The refusal names the storage path, and the file and line where the disagreement showed. An uninterpreted row's values have to be well formed, but are never pooled or compared.
+- A copy whose catalogs disagree on one value is changing, and not damaged, even if the listing contradicts the other value and both catalogs give it.
+- Like `lost`, the counts `damaged` and `not compared` count a stored file once for each logical file that has it. A changing copy may also be counted as not compared.
+- Known orphan bytes leave out `unmatched` files. The total is printed even if it's 0, so long as an orphan has a size.
 - The refusal of an empty input names the site, the file and `--allow-empty`. If several fall short, it names one.
 - A listing is refused if it has a path outside its site's folders, or a folder, which is known by a final slash, by a listed file below it, or, if no catalog lists the path itself, by a cataloged file below it. So is one with a path that has a control character, a `.` or `..`, or a final blank.
 - A catalog or a listing is refused if it isn't UTF-8, or if its last line has no line ending, since it may have been cut short. CR LF and a byte-order mark are accepted, and so are empty lines in a catalog. There are no comments or headers.
 - A listing is refused if it has an empty line after a path, or if only some of its paths end in CR LF, since a stored name may end in an LF or a CR. Two cases can't be noticed: every name ends in a CR, or a folder's name ends in an LF and has a whole storage path below it. README.md's `find` command leaves both out.
+- A file's first line that isn't empty settles whether it has sizes and checksums. So a listing of bare paths is misread if every name in it ends in a tab, a size, a tab and a checksum. README.md's `find` command leaves those out too.
 - `--before` and `--after` can't be the same file, and no two inputs can be the same pipe.
 - The rules are refused if a site has one prefix twice, or if two sites on one host have overlapping folders or prefixes. Once two sites share a host, all of their folders are compared, even those in rules for their other hosts.
 - Control characters in a name, a site or an address are printed as U+FFFD.
