@@ -1,5 +1,6 @@
 // A small grid that the tests share.
 import ./catalogs { Catalog, Row }
+import ./contents { Contents }
 import ./listings { Storage }
 import ./paths { Place, StoragePath }
 import ./sites { Sites }
@@ -27,9 +28,14 @@ pub fn catalog_of(lines: [Text]) -> Catalog {
   catalog
 }
 
-// Each file is a site and a path, with a space between them.
+// Each file is a site, a path, and perhaps a size and a checksum, with spaces between them.
 pub fn storage_of(listed_sites: [Text], files: [Text]) -> Storage {
-  Storage { listed_sites: Set.of(listed_sites), files: Set.of(files.map(file => place(file))) }
+  Storage { listed_sites: Set.of(listed_sites), files: Map.of(files, file => stored(file)) }
+}
+
+fn stored(file: Str) -> (Place, Contents) {
+  [site, path, size, checksum] = file.split(' ').list() else return (place(file), Contents {})
+  (place("{site} {path}"), Contents.parse(size, checksum))
 }
 
 pub fn place(file: Str) -> Place {

@@ -2,6 +2,7 @@
 import cli
 import io
 import ./catalogs { Catalog, Row }
+import ./contents { Value }
 import ./listings { Storage }
 import ./paths { Place }
 import ./sites { Sites }
@@ -110,7 +111,7 @@ fn nothing_for(site: Str, file: cli.File, what: Str) -> BadInput {
 
 // Each listing comes with the name of its site. A site's listing may be in several files.
 pub fn read_storage(files: [(Text, cli.File)], may_be_empty: [Text], sites: Sites) -> Storage {
-  // Storage has just the sites that were listed, and just the paths that their lines gave.
+  // Storage has just the sites that were listed, and just the paths and values of their lines.
   claim after Lines.next_path(_) returned some(line) { listings.parse_line(line, _, _) called }
   claim if succeeds { listings.parse_line never failed }
   claim if succeeds {
@@ -122,12 +123,19 @@ pub fn read_storage(files: [(Text, cli.File)], may_be_empty: [Text], sites: Site
   claim if succeeds {
     every place: Place {
       result.files.has(place)
-        == any listings.parse_line(_, _, _) returned parsed { parsed == place }
+        == any listings.parse_line(_, _, _) returned entry { entry.place == place }
     }
   }
 
   claim if succeeds {
-    every place in result.files { result.listed_sites.has(place.site) }
+    every place: Place, value: Value {
+      result.shows(place, value)
+        == any listings.parse_line(_, _, _) returned entry { entry.shows(place, value) }
+    }
+  }
+
+  claim if succeeds {
+    every place, _ in result.files { result.listed_sites.has(place.site) }
   }
 
   // Unless it's allowed for its site, each file has a path of its own.
@@ -144,9 +152,9 @@ pub fn read_storage(files: [(Text, cli.File)], may_be_empty: [Text], sites: Site
     storage.listed_sites.add(site)
     var lines = Lines.open(file), has_path = false
     while lines.next_path() is some(line) {
-      place = listings.parse_line(line, site, sites) catch e { fail lines.refusal(e.message) }
-
-      storage.files.put(place)
+      entry = listings.parse_line(line, site, sites) catch e { fail lines.refusal(e.message) }
+      lines.refuse_mixed_fields(line)
+      storage.add(entry) catch e { fail lines.refusal(e.message) }
       has_path = true
     }
 
@@ -165,6 +173,7 @@ type Lines {
   reader: io.Reader,
   line_number: Int = 0,
   has_cr_lf: Bool? = none,  // A listing's first path settles this.
+  tab_count: Int? = none,   // The first row or path settles this.
 }
 
 fn Lines.open(file: cli.File) -> Lines { Lines { file, reader: io.reader(file.path()) } }
@@ -210,6 +219,16 @@ fn Lines.next_whole(edit self) -> Text? {
 
   text = bytes.utf8() else fail @refusal("it isn't UTF-8")
   if @line_number == 1 { text.trim_prefix("\u{feff}") } else { text }
+}
+
+// A stored name may hold tabs, so among bare paths it could pass for another file and its values.
+fn Lines.refuse_mixed_fields(edit self, line: Str) {
+  tab_count = line.count("\t")
+  if @tab_count is some(settled) and settled != tab_count {
+    fail @refusal("only some lines have a size and a checksum")
+  }
+
+  @tab_count = tab_count
 }
 
 fn Lines.refusal(self, message: Str) -> BadInput {

@@ -113,6 +113,32 @@ test "a listing that can't be trusted gives no report at all" with scenarios {
   })
 }
 
+test "a listing's values are on every line or none, and are well formed" with scenarios {
+  with_tool(() => {
+    expect run_with("cern", each("/eos/a\t20\t1\n/eos/b\n", "/eos/a\n/eos/b\t-\t-\n"))
+      == refusal("cern: line 2: only some lines have a size and a checksum")
+    expect run_with("cern", "/eos/a\t1k\t1\n")
+      == refusal("cern: line 1: the size isn't 1 to 15 decimal digits, or -")
+    expect run_with("cern", "/eos/a\t20\n") == refusal(
+      "cern: line 1: the path has a control character, "
+        + "or isn't followed by just a size and a checksum"
+    )
+
+    expect run_with("cern", "\u{feff}\r\n/eos/a\t20\t-\r\n/eos//a\t020\tff\r\n") == all_clear
+  })
+}
+
+test "a site's listings can't disagree about one path" with scenarios {
+  why = "/eos/a is already listed with another size or checksum"
+  with_tool(() => {
+    expect run_with("cern", "/eos/a\t20\t1\n/eos/a\t-\t-\n/eos//a\t21\t1\n")
+      == refusal("cern: line 3: {why}")
+    write_file("more", "/eos/a\t-\t2\n")
+    expect run_with("cern", "/eos/a\t20\t1\n", "{arguments} --listing CERN=more")
+      == refusal("more: line 1: {why}")
+  })
+}
+
 const desy_row = "x\tDESY\troot://desy.example//store/x\n"
 
 fn nothing_for(site: Str, file: Str, what: Str) -> CommandResult {

@@ -64,7 +64,11 @@ pub fn Snapshots.lost(self) -> Set<Replica> {
 
 // Returns the stored files that neither catalog is known to list.
 fn Snapshots.strays(self) -> List<Place> {
-  @storage.files.filter_map(place => if @is_cataloged(place) { none } else { some(copy place) })
+  @storage.files.filter_map((place, _) => if @is_cataloged(place) {
+    none
+  } else {
+    some(copy place)
+  })
 }
 
 fn Snapshots.is_cataloged(self, place: Place) -> Bool {
