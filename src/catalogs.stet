@@ -1,30 +1,55 @@
 // One snapshot of the file catalog, with its addresses mapped to places.
 import ./addresses { Problem }
+import ./contents { Contents, Value, are_values }
 import ./paths { Place }
 import ./sites { Sites }
 import ./urls { Parts, Urls }
 
-pub data Row { line_number: Int, name: Text, site: Text, address: Text }
+pub data Row { line_number: Int, name: Text, site: Text, address: Text, contents: Contents }
 pub data Uninterpreted { row: Row, problem: Problem }
 
-pub data BadRow {}
+pub data BadRow { message: Text }
+
+// This line contradicts an earlier row for the same logical file and stored file.
+pub data Conflict { line_number: Int, place: Place }
 
 pub fn Row.parse(line_number: Int, line: Str) -> Row {
   claim succeeds
-    == (line.parts('\t') is [name, site, _] and not name.is_empty() and not site.is_empty())
+    == (line.parts('\t') is [name, site, ..]
+      and not name.is_empty()
+      and not site.is_empty()
+      and (line.parts('\t').size == 3
+        or (line.parts('\t') is [_, _, _, size, checksum] and are_values(size, checksum))))
   claim if succeeds {
-    line.parts('\t') == [result.name.bytes, result.site.bytes, result.address.bytes]
+    line.parts('\t')[..3] == [result.name.bytes, result.site.bytes, result.address.bytes]
       and result.line_number == line_number
+      and if line.parts('\t') is [_, _, _, size, checksum] {
+        result.contents.is_written_as(size, checksum)
+      } else {
+        result.contents == Contents {}
+      }
   }
 
-  [name, site, address] = line.split('\t').list() else fail BadRow {}
-  if name.is_empty() or site.is_empty() { fail BadRow {} }
-  Row { line_number, name, site, address }
+  fields = line.split('\t').list()
+  if fields.size < 3 or fields[0].is_empty() or fields[1].is_empty() {
+    fail BadRow { message: "expected a name, a site and an address, with tabs between" }
+  }
+
+  given = match fields[3..] {
+    [] => Contents {}
+    [size, checksum] => Contents.parse(size, checksum) catch bad {
+      fail BadRow { message: bad.message }
+    }
+    else => fail BadRow { message: "expected a size and a checksum after the address, or nothing" }
+  }
+
+  Row { line_number, name: fields[0], site: fields[1], address: fields[2], contents: given }
 }
 
 pub type Catalog {
   // A place has several names if the catalog gives one stored file to several logical files.
-  pub readonly names: Map<Place, Set<Text>> = Map(),
+  // Each has the values of its own rows.
+  pub readonly names: Map<Place, Map<Text, Contents>> = Map(),
   pub readonly uninterpreted: List<Uninterpreted> = [],
 
   // The sites where an uninterpreted address may have its file.
@@ -39,6 +64,16 @@ pub fn Catalog.new() -> Catalog { Catalog {} }
 
 pub fn Catalog.lists(self, name: Text, place: Place) -> Bool {
   @names.get(place) is some(names) and names.has(name)
+}
+
+// Returns none if the catalog doesn't list this copy.
+pub fn Catalog.contents_of(self, name: Text, place: Place) -> Contents? {
+  names = try @names.get(place)
+  try names.get(name)
+}
+
+pub spec fn Catalog.states(self, name: Text, place: Place, value: Value) -> Bool {
+  @names.get(place) is some(names) and names.get(name) is some(known) and known.has(value)
 }
 
 pub fn Catalog.has_file_at(self, place: Place) -> Bool {
@@ -84,7 +119,7 @@ pub fn Catalog.places_of(self, wanted: Set<Text>) -> Map<Text, Set<Place>> {
     }
 
     spec earlier = places
-    for name in names {
+    for name, _ in names {
       invariant every each: Text, other: Place {
         holds(places, each, other)
           == (holds(earlier, each, other)
@@ -105,25 +140,36 @@ spec fn holds(places: Map<Text, Set<Place>>, name: Text, place: Place) -> Bool {
 // Takes many rows at once, since each call to Python has a cost.
 pub fn Catalog.add_rows(edit self, rows: [Row], sites: Sites) {
   // The catalog gains just what these rows mean, given Python's split of each one's address.
-  claim any Urls.split(asked) returned splits {
-    asked == rows.map(row => row.address) and @extends(old self, rows, splits, sites)
+  claim if succeeds {
+    any Urls.split(asked) returned splits {
+      asked == rows.map(row => row.address) and @extends(old self, rows, splits, sites)
+    }
   }
 
-  claim every site: Text {
-    @has_row_for(site) == ((old self).has_row_for(site) or any row in rows { row.site == site })
+  claim if succeeds {
+    every site: Text {
+      @has_row_for(site) == ((old self).has_row_for(site) or any row in rows { row.site == site })
+    }
   }
 
   // No row is dropped, and what was known stays known.
-  claim every row in rows { @accounts_for(row) }
-  claim @keeps_all_of(old self)
-  claim any Urls.split(asked) returned splits {
-    asked == rows.map(row => row.address)
-      and splits.size == rows.size
-      and every i, row in rows { @reflects(row, splits[i], sites) }
+  claim if succeeds {
+    every row in rows { @accounts_for(row) }
   }
 
-  claim every row: Row, split: Parts? {
-    if (old self).reflects(row, split, sites) { @reflects(row, split, sites) }
+  claim if succeeds { @keeps_all_of(old self) }
+  claim if succeeds {
+    any Urls.split(asked) returned splits {
+      asked == rows.map(row => row.address)
+        and splits.size == rows.size
+        and every i, row in rows { @reflects(row, splits[i], sites) }
+    }
+  }
+
+  claim if succeeds {
+    every row: Row, split: Parts? {
+      if (old self).reflects(row, split, sites) { @reflects(row, split, sites) }
+    }
   }
 
   splits = Urls.split(rows.map(row => row.address))
@@ -132,11 +178,16 @@ pub fn Catalog.add_rows(edit self, rows: [Row], sites: Sites) {
 
 fn Catalog.add_split_rows(edit self, rows: [Row], splits: [Parts?], sites: Sites) {
   require splits.size == rows.size
-  claim @extends(old self, rows, splits, sites)
-  claim every row in rows { @accounts_for(row) }
-  claim @keeps_all_of(old self)
-  claim every site: Text {
-    @has_row_for(site) == ((old self).has_row_for(site) or any row in rows { row.site == site })
+  claim if succeeds { @extends(old self, rows, splits, sites) }
+  claim if succeeds {
+    every row in rows { @accounts_for(row) }
+  }
+
+  claim if succeeds { @keeps_all_of(old self) }
+  claim if succeeds {
+    every site: Text {
+      @has_row_for(site) == ((old self).has_row_for(site) or any row in rows { row.site == site })
+    }
   }
 
   for index, row in rows { @add_row(row, splits[index], sites) }
@@ -154,6 +205,12 @@ pub spec fn Catalog.extends(
       @lists(name, place)
         == (earlier.lists(name, place)
           or any i, row in rows { row.gives(name, place, splits[i], sites) })
+    })
+    and (every name: Text, place: Place, value: Value {
+      @states(name, place, value)
+        == (earlier.states(name, place, value) or any i, row in rows {
+          row.gives(name, place, splits[i], sites) and row.contents.has(value)
+        })
     })
     and (every entry: Uninterpreted {
       @uninterpreted.has(entry)
@@ -189,6 +246,11 @@ pub spec fn Catalog.reflects(self, row: Row, split: Parts?, sites: Sites) -> Boo
   (every place: Place {
     if row.gives(row.name, place, split, sites) { @lists(row.name, place) }
   })
+    and (every place: Place, value: Value {
+      if row.gives(row.name, place, split, sites) and row.contents.has(value) {
+        @states(row.name, place, value)
+      }
+    })
     and every site: Text {
       if row.doubts(site, split, sites) { @doubted_sites.has(site) }
     }
@@ -206,6 +268,19 @@ spec fn Catalog.keeps_all_of(self, earlier: Catalog) -> Bool {
 }
 
 fn Catalog.add_row(edit self, row: Row, split: Parts?, sites: Sites) {
+  // A row is refused only if it contradicts what's known of its own copy.
+  claim fails == any place: Place {
+    row.gives(row.name, place, split, sites) and (old self).is_contradicted_by(row, place)
+  }
+
+  claim if succeeds {
+    every name: Text, place: Place, value: Value {
+      @states(name, place, value)
+        == ((old self).states(name, place, value)
+          or (row.gives(name, place, split, sites) and row.contents.has(value)))
+    }
+  }
+
   claim every name: Text, place: Place {
     @lists(name, place) == ((old self).lists(name, place) or row.gives(name, place, split, sites))
   }
@@ -230,18 +305,33 @@ fn Catalog.add_row(edit self, row: Row, split: Parts?, sites: Sites) {
     return @set_aside(Uninterpreted { row, problem }, sites.suspects(row.site, row.address, split))
   }
 
-  @add_copy(row.name, Place { site: row.site, path })
+  @add_copy(row, Place { site: row.site, path })
 }
 
-fn Catalog.add_copy(edit self, name: Text, place: Place) {
-  // A second address for the same stored file adds nothing, and no other entry changes.
+spec fn Catalog.is_contradicted_by(self, row: Row, place: Place) -> Bool {
+  @contents_of(row.name, place) is some(known) and known.contradicts(row.contents)
+}
+
+fn Catalog.add_copy(edit self, row: Row, place: Place) {
+  claim fails == (old self).is_contradicted_by(row, place)
+
+  // A second address for the same stored file adds no copy, and no other entry changes.
   claim every other_name: Text, other_place: Place {
     @lists(other_name, other_place)
       == ((old self).lists(other_name, other_place)
-        or (other_name == name and other_place == place))
+        or (other_name == row.name and other_place == place))
   }
 
-  @names.get_or_insert(place, Set()).add(name)
+  claim if succeeds {
+    every name: Text, other: Place, value: Value {
+      @states(name, other, value)
+        == ((old self).states(name, other, value)
+          or (name == row.name and other == place and row.contents.has(value)))
+    }
+  }
+
+  edit known = @names.get_or_insert(place, Map()).get_or_insert(row.name, Contents {})
+  if not known.pool(row.contents) { fail Conflict { line_number: row.line_number, place } }
 }
 
 fn Catalog.set_aside(edit self, take entry: Uninterpreted, suspects: [Text]) {

@@ -1,9 +1,43 @@
 import ./grid { catalog_of, escaped }
 
 test "a row has a name, a site and an address" {
-  expect Row.parse(7, "my file\tA\troot://h//a")
-    == Row { line_number: 7, name: "my file", site: "A", address: "root://h//a" }
-  expect Row.parse(1, each("a A x", "a\tA", "a\tA\tx\t9", "\tA\tx", "a\t\tx")) fails BadRow {}
+  expect Row.parse(7, "my file\tA\troot://h//a") == Row {
+    line_number: 7,
+    name: "my file",
+    site: "A",
+    address: "root://h//a",
+    contents: Contents {},
+  }
+
+  expect Row.parse(1, each("a A x", "a\tA", "a\tA\tx\t9", "\tA\tx", "a\t\tx")) fails BadRow { .. }
+}
+
+test "a row may end with a size and a checksum" {
+  expect Row.parse(1, "a\tA\tx\t10\t10") == Row {
+    line_number: 1,
+    name: "a",
+    site: "A",
+    address: "x",
+    contents: Contents { size: 10, checksum: 16 },
+  }
+
+  expect Row.parse(1, "a\tA\tx\t" + each("", "\t", "1\t", "x\t1", "1\t1\t")) fails BadRow { .. }
+  expect Row.parse(1, each("\tA\tx\t1\t1", "a\t\tx\t1\t1")) fails BadRow { .. }
+}
+
+test "rows pool their values only if they're for one logical file and one stored file" {
+  catalog = catalog_of([
+    "a CERN root://eos.example//eos/a 20 -",
+    "a CERN davs://eos.example:8444/dav/a - beef",
+    "a CERN srm://srm.example/eos/a - -",
+    "a CERN root://eos.example//eos/a?x=1 21 1",
+    "a CERN root://eos.example//eos/b 22 2",
+    "link CERN root://eos.example//eos/a 23 -",
+  ])
+
+  place = Place { site: "CERN", path: "/eos/a" }
+  expect catalog.contents_of("a", place) == Contents { size: 20, checksum: 0xbeef }
+  expect catalog.contents_of("link", place) == Contents { size: 23 }
 }
 
 test "two addresses for one stored file are one copy" {
@@ -14,7 +48,7 @@ test "two addresses for one stored file are one copy" {
   ])
 
   expect catalog.names.size == 1
-  expect catalog.names[Place { site: "CERN", path: "/eos/a" }] == Set.of(["a", "link"])
+  expect catalog.names[Place { site: "CERN", path: "/eos/a" }].keys() == ["a", "link"]
   expect catalog.doubted_sites.is_empty()
 }
 

@@ -20,7 +20,7 @@ pub const rules_json = `
   }
   `
 
-// Each line is a name, a site and an address, with spaces between them.
+// Each line is a catalog's row, with spaces in place of its tabs.
 pub fn catalog_of(lines: [Text]) -> Catalog {
   var catalog = Catalog.new(), rows = List<Row>()
   for index, line in lines { rows.push(Row.parse(index + 1, line.replace(" ", "\t"))) }

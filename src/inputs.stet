@@ -1,7 +1,7 @@
 // Reads the rules, the catalogs and the listings from their files.
 import cli
 import io
-import ./catalogs { Catalog, Row }
+import ./catalogs { Catalog, Conflict, Row }
 import ./contents { Value }
 import ./listings { Storage }
 import ./paths { Place }
@@ -67,19 +67,22 @@ pub fn read_catalog(file: cli.File, sites: Sites) -> Catalog {
       }
     }
 
-    row = Row.parse(lines.line_number, line) catch _ {
-      fail lines.refusal("expected a name, a site and an address, with tabs between")
-    }
-
+    row = Row.parse(lines.line_number, line) catch e { fail lines.refusal(e.message) }
+    lines.refuse_mixed_fields(line)
     batch.push(row)
     if batch.size == rows_per_batch {
-      catalog.add_rows(batch, sites)
+      catalog.add_rows(batch, sites) catch conflict { fail disagreement(file, conflict) }
       batch.clear()
     }
   }
 
-  catalog.add_rows(batch, sites)
+  catalog.add_rows(batch, sites) catch conflict { fail disagreement(file, conflict) }
   catalog
+}
+
+fn disagreement(file: cli.File, conflict: Conflict) -> BadInput {
+  why = "an earlier row for this file gives {conflict.place.path} another size or checksum"
+  BadInput { message: "{file}: line {conflict.line_number}: {why}" }
 }
 
 spec fn was_parsed(row: Row) -> Bool {

@@ -139,6 +139,34 @@ test "a site's listings can't disagree about one path" with scenarios {
   })
 }
 
+test "a catalog's values are on every row or none, and are well formed" with scenarios {
+  name = each("before", "after")
+  sized = "a\tCERN\troot://eos.example//eos/a\t20\t1\n"
+  with_tool(() => {
+    expect run_with(name, each("{sized}\n{row}", "{row}\n{sized}"))
+      == refusal("{name}: line 3: only some lines have a size and a checksum")
+    expect run_with(name, "{sized}b\tCERN\troot://eos.example//eos/b?x=1\t20\t123456789\n")
+      == refusal("{name}: line 2: the checksum isn't 1 to 8 hexadecimal digits, or -")
+    expect run_with(name, "\u{feff}\n{sized}\n{sized}".replace("\n", "\r\n")) == all_clear
+  })
+}
+
+test "a catalog can't disagree about one copy, even across batches or at an unlisted site"
+    with scenarios {
+  name = each("before", "after")
+  gap = each(0, 4096)
+  why = "another size or checksum"
+  first = "f\tCERN\troot://eos.example//eos/f\t20\t1\n"
+  others = "x\tDESY\troot://desy.example//store/x\t-\t1\n"
+  second = "f\tCERN\tdavs://eos.example:8444/dav/f\t21\t1\n"
+  with_tool(() => {
+    expect run_with(name, "{first}{others.repeat(gap)}{second}{others.repeat(gap)}")
+      == refusal("{name}: line {gap + 2}: an earlier row for this file gives /eos/f {why}")
+    expect run_with(name, "{first}{others}{others.replace("\t1", "\t2")}")
+      == refusal("{name}: line 3: an earlier row for this file gives /pnfs/x {why}")
+  })
+}
+
 const desy_row = "x\tDESY\troot://desy.example//store/x\n"
 
 fn nothing_for(site: Str, file: Str, what: Str) -> CommandResult {

@@ -45,7 +45,7 @@ pub fn Snapshots.lost(self) -> Set<Replica> {
 
     if not @storage.listed_sites.has(place.site) or @storage.files.has(place) { continue }
     spec earlier = lost
-    for name in names {
+    for name, _ in names {
       invariant every replica: Replica {
         lost.has(replica)
           == (earlier.has(replica)
@@ -275,7 +275,7 @@ fn only_in(catalog: Catalog, other: Catalog, sites: Set<Text>) -> List<Replica> 
 
     if not sites.has(place.site) { continue }
     spec earlier = replicas
-    for name in names {
+    for name, _ in names {
       invariant every replica: Replica {
         replicas.has(replica)
           == (earlier.has(replica)
