@@ -60,7 +60,7 @@ pub fn Contents.contradicts(self, other: Contents) -> Bool {
 }
 
 // Returns the two values if both are known, and they differ.
-fn mismatch<T: Equal + Copy>(first: T?, second: T?) -> (T, T)? {
+pub fn mismatch<T: Equal + Copy>(first: T?, second: T?) -> (T, T)? {
   if first == second { none } else { (try first, try second) }
 }
 
@@ -75,4 +75,38 @@ pub fn Contents.pool(edit self, other: Contents) -> Bool {
   @size = @size else other.size
   @checksum = @checksum else other.checksum
   true
+}
+
+// What the three inputs say of a copy that both catalogs list, and that a listing shows.
+pub data Readings { before: Contents, stored: Contents, after: Contents }
+
+pub type Verdict = consistent | damaged | changing
+
+// Returns the values that both catalogs give.
+pub fn Readings.expected(self) -> Contents {
+  claim every value: Value {
+    result.has(value) == (@before.has(value) and @after.has(value))
+  }
+
+  Contents {
+    size: if @before.size == @after.size { @after.size } else { none },
+    checksum: if @before.checksum == @after.checksum { @after.checksum } else { none },
+  }
+}
+
+// Any disagreement that falls short of damage may be a rewrite.
+pub fn Readings.verdict(self) -> Verdict {
+  claim (result == :damaged)
+    == (not @before.contradicts(@after) and @stored.contradicts(@expected()))
+  claim (result == :consistent)
+    == not (@before.contradicts(@after)
+      or @stored.contradicts(@before)
+      or @stored.contradicts(@after))
+
+  // A file that matches either catalog, as one that's being rewritten does, is never damaged.
+  claim if result == :damaged { @stored.contradicts(@before) and @stored.contradicts(@after) }
+
+  if @before.contradicts(@after) { return :changing }
+  if @stored.contradicts(@expected()) { return :damaged }
+  if @stored.contradicts(@before) or @stored.contradicts(@after) { :changing } else { :consistent }
 }

@@ -15,6 +15,7 @@ test "a second address for the lost file isn't a surviving copy" {
   expect losses_of(rows, [], rows) == [
     Loss {
       replica: Replica { place: place("CERN /eos/a"), name: "a" },
+      damage: none,
       surviving: Set(),
       unchecked: Set(),
       has_uninterpreted_address: false,
@@ -59,4 +60,24 @@ test "the less that's left of a file, the earlier it comes" {
 
   expect losses_of(rows, ["CERN /eos/a-safe"], rows).map(loss => loss.replica.name)
     == ["d-gone", "e-gone", "c-unclear", "b-unchecked", "a-safe"]
+}
+
+test "a stored copy survives unless it contradicts the later catalog" {
+  (earlier, stored, later) = (each("-", "1", "2"), each("-", "1", "2"), each("-", "1", "2"))
+  form = each("? -", "- ?")
+  losses = losses_of(
+    [at_ral("a"), "{at_cern("a")} {form.replace("?", earlier)}"],
+    ["CERN /eos/a {form.replace("?", stored)}"],
+    [at_ral("a"), "{at_cern("a")} {form.replace("?", later)}"],
+  )
+
+  // Each loss has a count of surviving copies, and of unchecked ones.
+  counts = losses.map(loss => (loss.surviving.size, loss.unchecked.size))
+  if stored == later or stored == "-" or later == "-" {
+    expect counts == [(1, 0)]
+  } else if earlier == later {
+    expect counts == [(0, 0), (0, 0)]
+  } else {
+    expect counts == [(0, 1)]
+  }
 }

@@ -8,7 +8,7 @@ const allowing_empty = arguments + " --allow-empty CERN"
 const row = "a\tCERN\troot://eos.example//eos/a\n"
 
 const all_clear = CommandResult {
-  stderr: "CERN: 0 lost, 0 orphan, 0 unmatched, 0 uninterpreted, 0 in-transit\n",
+  stderr: "CERN: 0 lost, 0 damaged, 0 orphan, 0 unmatched, 0 uninterpreted, 0 in-transit\n",
 }
 
 // The machine starts with one file, which is in both catalogs and on storage.
@@ -36,7 +36,7 @@ test "a loss and an orphan are reported" with scenarios {
     expect run_command(arguments) == CommandResult {
       exit_code: 1,
       stdout: "lost\tCERN\t/eos/a\ta\tno surviving copy\norphan\tCERN\t/eos/b\t-\tdeletion suggested\n",
-      stderr: "CERN: 1 lost, 1 orphan, 0 unmatched, 0 uninterpreted, 0 in-transit\n",
+      stderr: "CERN: 1 lost, 0 damaged, 1 orphan, 0 unmatched, 0 uninterpreted, 0 in-transit\n",
     }
   })
 }
@@ -398,7 +398,8 @@ test "a cataloged folder's files aren't suggested for deletion" with scenarios {
       "in-transit\tCERN\t/eos/e\te\tleaving, not in the listing",
     ]
 
-    expect run.stderr == "CERN: 1 lost, 1 orphan, 3 unmatched, 0 uninterpreted, 1 in-transit\n"
+    expect run.stderr
+      == "CERN: 1 lost, 0 damaged, 1 orphan, 3 unmatched, 0 uninterpreted, 1 in-transit\n"
     expect run.exit_code == 1
   })
 }
@@ -441,6 +442,86 @@ test "a reader that goes away ends the tool with 141" with scenarios {
     process = start_command(arguments)
     process.close_output()
     expect process.wait_for_exit(1m) == 141
+  })
+}
+
+// Each of these takes lines that have spaces in place of tabs.
+fn write_lines(name: Str, lines: [Text]) {
+  write_file(name, lines.map(line => line.replace(" ", "\t") + "\n").join(""))
+}
+
+fn write_catalogs(before: [Text], after: [Text]) {
+  write_lines("before", before)
+  write_lines("after", after)
+}
+
+fn at_cern(name: Str, values: Str) -> Text { "{name} CERN root://eos.example//eos/{name} {values}" }
+
+fn at_desy(name: Str, values: Str) -> Text {
+  "{name} DESY root://desy.example//store/{name} {values}"
+}
+
+test "damaged copies are ranked among the lost, and don't survive" with scenarios {
+  rows = [
+    at_cern("a", "20 c0ffee"),
+    at_desy("a", "20 c0ffee"),
+    at_cern("m", "5000 1a"),
+    at_desy("m", "5000 1a"),
+    at_cern("k", "7 ff"),
+    at_cern("b", "9 2"),
+    at_desy("b", "9 2"),
+  ]
+
+  with_tool(() => {
+    write_catalogs(rows, rows)
+    write_lines("cern", ["/eos/a 10 ABCD", "/eos/k 7 fe"])
+    write_lines("desy", ["/pnfs/a 020 00C0FFEE", "/pnfs/m 0 -", "/pnfs/b - -"])
+    run = run_command("{arguments} --listing DESY=desy")
+    expect run.stdout.lines() == [
+      "damaged\tCERN\t/eos/k\tk\tno surviving copy; checksum 000000fe, expected 000000ff",
+      "lost\tCERN\t/eos/m\tm\tno surviving copy",
+      "damaged\tDESY\t/pnfs/m\tm\tno surviving copy; size 0, expected 5000",
+      "damaged\tCERN\t/eos/a\ta\t1 surviving copy: DESY:/pnfs/a; size 10, expected 20; "
+        + "checksum 0000abcd, expected 00c0ffee",
+      "lost\tCERN\t/eos/b\tb\t1 surviving copy: DESY:/pnfs/b",
+    ]
+
+    expect run.stderr.lines() == [
+      "CERN: 2 lost, 2 damaged, 0 orphan, 0 unmatched, 0 uninterpreted, 0 in-transit",
+      "DESY: 0 lost, 1 damaged, 0 orphan, 0 unmatched, 0 uninterpreted, 0 in-transit",
+    ]
+
+    expect run.exit_code == 1
+  })
+}
+
+test "damage alone needs attention" with scenarios {
+  with_tool(() => {
+    write_catalogs([at_cern("a", "20 -")], [at_cern("a", "20 1")])
+    expect run_with("cern", "/eos/a\t10\t2\n") == CommandResult {
+      exit_code: 1,
+      stdout: "damaged\tCERN\t/eos/a\ta\tno surviving copy; size 10, expected 20\n",
+      stderr: "CERN: 0 lost, 1 damaged, 0 orphan, 0 unmatched, 0 uninterpreted, 0 in-transit\n",
+    }
+  })
+}
+
+test "an uninterpreted row's values don't hide damage" with scenarios {
+  rows = [at_cern("a", "20 1"), at_cern("b", "- -")]
+  address = "root://eos.example//eos/a?x=1"
+  with_tool(() => {
+    write_catalogs(rows, rows + ["a CERN {address} 10 1"])
+    write_lines("cern", ["/eos/a 10 -", "/eos/b 3 3", "/eos/x 50 -"])
+    run = run_command(arguments)
+    expect run.stdout.lines() == [
+      "damaged\tCERN\t/eos/a\ta\tno copy seen; it also has an uninterpreted address; "
+        + "size 10, expected 20",
+      "unmatched\tCERN\t/eos/x\t-\tkeep: an uninterpreted address may name it",
+      "uninterpreted\tCERN\t{address}\ta\t"
+        + `after, line 3: its parameter "x" may change which file is meant`,
+    ]
+
+    expect run.exit_code == 1
   })
 }
 

@@ -347,7 +347,7 @@ pub fn World.findings(self) -> List<Text> {
 pub fn World.summary(self) -> Text {
   findings = @findings()
   lines = Site.all.filter(site => site.is_listed).map(site => {
-    counts = ["lost", "orphan", "unmatched", "uninterpreted", "in-transit"].map(kind => {
+    counts = ["lost", "damaged", "orphan", "unmatched", "uninterpreted", "in-transit"].map(kind => {
       "{findings.count(line => line.starts_with("{kind}\t{site.label}\t"))} {kind}"
     })
 

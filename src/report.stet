@@ -2,13 +2,15 @@
 import io
 import printf
 import ./catalogs { Catalog, Uninterpreted }
+import ./contents { Contents, mismatch }
 import ./losses { Loss }
 import ./paths { Place }
 import ./snapshots { Replica, Snapshots }
 
-// The report has them in this order.
+// The report has them in this order, except that lost and damaged copies are ranked together.
 pub table Kind  | label: Str      | needs_attention: Bool {
   lost          | "lost"          | true
+  damaged       | "damaged"       | true
   orphan        | "orphan"        | true
   unmatched     | "unmatched"     | true
   uninterpreted | "uninterpreted" | true
@@ -86,16 +88,16 @@ spec fn have_the_orphans(all: [Finding], snapshots: Snapshots) -> Bool {
     }
 }
 
-// They have each lost copy and no other, and give up on a file just when it's gone.
+// They have each lost or damaged copy and no other, and give up on a file just when it's gone.
 spec fn have_the_losses(all: [Finding], snapshots: Snapshots) -> Bool {
   (every replica: Replica {
-    if snapshots.is_lost(replica) {
-      any each in all { each.is_loss_of(replica) }
+    if snapshots.is_lost_or_damaged(replica) {
+      any each in all { each.is_loss_of(replica, snapshots) }
     }
   })
     and every each in all {
-      if each.kind == :lost {
-        (any replica: Replica { snapshots.is_lost(replica) and each.is_loss_of(replica) })
+      if each.kind is :lost | :damaged {
+        (any replica: Replica { each.is_loss_of(replica, snapshots) })
           and each.detail.starts_with("no surviving copy") == losses.is_gone(each.name, snapshots)
       }
     }
@@ -111,8 +113,10 @@ spec fn have_the_uninterpreted(all: [Finding], catalog: Catalog) -> Bool {
   }
 }
 
-spec fn Finding.is_loss_of(self, replica: Replica) -> Bool {
-  @is_about(:lost, replica.place) and @name == replica.name
+spec fn Finding.is_loss_of(self, replica: Replica, snapshots: Snapshots) -> Bool {
+  @name == replica.name
+    and ((snapshots.is_lost(replica) and @is_about(:lost, replica.place))
+      or (snapshots.has_verdict(replica, :damaged) and @is_about(:damaged, replica.place)))
 }
 
 spec fn Finding.is_about(self, kind: Kind, place: Place) -> Bool {
@@ -162,12 +166,29 @@ fn print_each<T>(items: [T], word: fn(T) -> Finding, edit tally: Tally) {
 }
 
 fn lost(loss: Loss) -> Finding {
-  claim result.is_loss_of(loss.replica)
+  claim result.is_about(if loss.damage is none { :lost } else { :damaged }, loss.replica.place)
+  claim result.name == loss.replica.name
   claim result.detail.starts_with("no surviving copy") == loss.is_total()
   claim result.detail.starts_with("no copy seen")
     == (loss.surviving.is_empty() and not loss.is_total())
 
-  Finding.at(:lost, loss.replica.place, loss.replica.name, what_is_left(loss))
+  Replica { place, name } = loss.replica
+  left = what_is_left(loss)
+  damage = loss.damage else return Finding.at(:lost, place, name, left)
+  Finding.at(:damaged, place, name, left + what_is_wrong(damage.stored, damage.expected()))
+}
+
+fn what_is_wrong(stored: Contents, expected: Contents) -> Text {
+  var notes = ""
+  if mismatch(stored.size, expected.size) is some((found, wanted)) {
+    notes.add("; size {found}, expected {wanted}")
+  }
+
+  if mismatch(stored.checksum, expected.checksum) is some((found, wanted)) {
+    notes.add("; checksum {found.hex(8)}, expected {wanted.hex(8)}")
+  }
+
+  notes
 }
 
 fn orphan(place: Place) -> Finding {

@@ -52,9 +52,9 @@ test "the summary says where deletions are withheld" {
   snapshots = snapshots_of(["a CERN x"], ["CERN /eos/a", "RAL /ceph/a", "RAL /ceph/b"], [])
   expect tally_of(snapshots).needs_attention()
   expect tally_of(snapshots).summary(snapshots) == [
-    "CERN: 0 lost, 0 orphan, 1 unmatched, 1 uninterpreted, 0 in-transit; "
+    "CERN: 0 lost, 0 damaged, 0 orphan, 1 unmatched, 1 uninterpreted, 0 in-transit; "
       + "no deletions are suggested, since an uninterpreted address may be here",
-    "RAL: 0 lost, 2 orphan, 0 unmatched, 0 uninterpreted, 0 in-transit",
+    "RAL: 0 lost, 0 damaged, 2 orphan, 0 unmatched, 0 uninterpreted, 0 in-transit",
   ]
 }
 

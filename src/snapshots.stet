@@ -1,5 +1,6 @@
 // Compares storage with the catalogs that were taken before and after it was listed.
 import ./catalogs { Catalog, Row }
+import ./contents { Readings, Verdict }
 import ./listings { Storage }
 import ./paths { Place }
 import ./sites { Sites }
@@ -16,6 +17,14 @@ pub spec fn Snapshots.is_lost(self, replica: Replica) -> Bool {
     and @after.lists(replica.name, replica.place)
     and @storage.listed_sites.has(replica.place.site)
     and not @storage.files.has(replica.place)
+}
+
+pub spec fn Snapshots.has_verdict(self, replica: Replica, verdict: Verdict) -> Bool {
+  @readings(replica.name, replica.place) is some(readings) and readings.verdict() == verdict
+}
+
+pub spec fn Snapshots.is_lost_or_damaged(self, replica: Replica) -> Bool {
+  @is_lost(replica) or @has_verdict(replica, :damaged)
 }
 
 pub spec fn Snapshots.is_orphan(self, place: Place) -> Bool {
@@ -60,6 +69,40 @@ pub fn Snapshots.lost(self) -> Set<Replica> {
   }
 
   lost
+}
+
+// Returns none unless both catalogs list this copy, and a listing shows it.
+pub fn Snapshots.readings(self, name: Text, place: Place) -> Readings? {
+  claim (result is not none)
+    == (@before.lists(name, place) and @storage.files.has(place) and @after.lists(name, place))
+  claim if result is some(readings) {
+    readings.before == @before.names[place][name]
+      and readings.stored == @storage.files[place]
+      and readings.after == @after.names[place][name]
+  }
+
+  Readings {
+    stored: try @storage.files.get(place),
+    before: try @before.contents_of(name, place),
+    after: try @after.contents_of(name, place),
+  }
+}
+
+// Returns the copies that have this verdict, by site, path and name.
+pub fn Snapshots.copies_that_are(self, verdict: Verdict) -> List<Replica> {
+  claim every replica: Replica { result.has(replica) == @has_verdict(replica, verdict) }
+
+  var replicas = List<Replica>()
+  for place, names in @after.names {
+    for name, _ in names {
+      if @readings(name, place) is some(readings) and readings.verdict() == verdict {
+        replicas.push(Replica { place, name })
+      }
+    }
+  }
+
+  replicas.sort()
+  replicas
 }
 
 // Returns the stored files that neither catalog is known to list.
@@ -191,6 +234,11 @@ pub fn Snapshots.orphans(self) -> List<Place> {
         place != listed and not place.is_below(listed)
       }
     }
+  }
+
+  // Nor is a damaged copy suggested, since it may be all that's left.
+  claim every replica: Replica {
+    if @has_verdict(replica, :damaged) { not result.has(replica.place) }
   }
 
   // A site with an uninterpreted address gets no deletion suggestions.

@@ -19,22 +19,22 @@ expect_summary() {
 rows 'log.%d\tCERN\troot://eos.example//eos/logs.zip\n' | tee members_again > members
 echo /eos/logs.zip > archive
 expect_summary members members_again archive \
-  "0 lost, 0 orphan, 0 unmatched, 0 uninterpreted, 0 in-transit"
+  "0 lost, 0 damaged, 0 orphan, 0 unmatched, 0 uninterpreted, 0 in-transit"
 
 # It's lost, or it's just arriving.
 expect_summary members members_again /dev/null \
-  "$count lost, 0 orphan, 0 unmatched, 0 uninterpreted, 0 in-transit"
+  "$count lost, 0 damaged, 0 orphan, 0 unmatched, 0 uninterpreted, 0 in-transit"
 expect_summary /dev/null members archive \
-  "0 lost, 0 orphan, 0 unmatched, 0 uninterpreted, $count in-transit"
+  "0 lost, 0 damaged, 0 orphan, 0 unmatched, 0 uninterpreted, $count in-transit"
 
 # One name has many copies, and storage has lost one of them.
 rows 'set\tCERN\troot://eos.example//eos/%d\n' | tee copies_again > copies
 rows '/eos/%d\n' | sed 1d > stored
 expect_summary copies copies_again stored \
-  "1 lost, 0 orphan, 0 unmatched, 0 uninterpreted, 0 in-transit"
+  "1 lost, 0 damaged, 0 orphan, 0 unmatched, 0 uninterpreted, 0 in-transit"
 
 # One cataloged folder holds them all.
 printf 'set\tCERN\troot://eos.example//eos/set\n' | tee folder_again > folder
 rows '/eos/set/raw/%d/events\n' > dataset
 expect_summary folder folder_again dataset \
-  "1 lost, 0 orphan, $count unmatched, 0 uninterpreted, 0 in-transit"
+  "1 lost, 0 damaged, 0 orphan, $count unmatched, 0 uninterpreted, 0 in-transit"
