@@ -525,6 +525,66 @@ test "an uninterpreted row's values don't hide damage" with scenarios {
   })
 }
 
+test "a disagreement that may be a rewrite is in transit, and comes last" with scenarios {
+  with_tool(() => {
+    write_catalogs(
+      [
+        at_cern("a", "20 1"),
+        at_cern("b", "- -"),
+        at_cern("c", "20 1"),
+        at_cern("d", "20 -"),
+        at_cern("y", "3 3"),
+      ],
+      [
+        at_cern("c", "20 2"),
+        at_cern("b", "20 -"),
+        at_cern("a", "30 2"),
+        at_cern("d", "20 5"),
+        at_cern("z", "99 9"),
+      ],
+    )
+
+    write_lines("cern", ["/eos/c 10 -", "/eos/b 10 -", "/eos/a 30 2", "/eos/d 20 5", "/eos/z 4 -"])
+    run = run_command(arguments)
+    expect run.stdout.lines() == [
+      "in-transit\tCERN\t/eos/z\tz\tarriving, in the listing",
+      "in-transit\tCERN\t/eos/y\ty\tleaving, not in the listing",
+      "in-transit\tCERN\t/eos/a\ta\tchanging, in the listing",
+      "in-transit\tCERN\t/eos/b\tb\tchanging, in the listing",
+      "in-transit\tCERN\t/eos/c\tc\tchanging, in the listing",
+    ]
+
+    expect run.stderr.ends_with(" 5 in-transit\n")
+    expect run.exit_code == 0
+  })
+}
+
+test "a changing or arriving copy survives only if it matches the later catalog" with scenarios {
+  with_tool(() => {
+    write_catalogs(
+      ["a", "b"].flat_map(name => [at_cern(name, "20 -"), at_desy(name, "20 -")])
+        + [at_cern("c", "20 -")],
+      ["a", "b"].flat_map(name => [at_cern(name, "30 -"), at_desy(name, "30 -")])
+        + [at_cern("c", "20 -"), at_desy("c", "20 -")],
+    )
+
+    write_lines("cern", ["/eos/c 19 -"])
+    write_lines("desy", ["/pnfs/a 30 -", "/pnfs/b 20 -", "/pnfs/c 5 -"])
+    run = run_command("{arguments} --listing DESY=desy")
+    expect run.stdout.lines() == [
+      "lost\tCERN\t/eos/b\tb\tno copy seen; 1 unchecked copy: DESY:/pnfs/b",
+      "damaged\tCERN\t/eos/c\tc\tno copy seen; 1 unchecked copy: DESY:/pnfs/c; size 19, expected 20",
+      "lost\tCERN\t/eos/a\ta\t1 surviving copy: DESY:/pnfs/a",
+      "in-transit\tDESY\t/pnfs/c\tc\tarriving, in the listing",
+      "in-transit\tDESY\t/pnfs/a\ta\tchanging, in the listing",
+      "in-transit\tDESY\t/pnfs/b\tb\tchanging, in the listing",
+    ]
+
+    expect run.stderr.starts_with("CERN: 2 lost, 1 damaged,")
+    expect run.exit_code == 1
+  })
+}
+
 fn run_in(world: World) -> CommandResult {
   write_file("rules", world.rules())
   write_file("before", world.catalog(:before))

@@ -64,6 +64,8 @@ pub fn findings(snapshots: Snapshots) -> List<Finding> {
       + snapshots.after.uninterpreted.map(entry => set_aside(entry, "after"))
       + snapshots.arriving().map(replica => in_transit(replica, "arriving", snapshots))
       + snapshots.leaving().map(replica => in_transit(replica, "leaving", snapshots))
+      + snapshots.copies_that_are(:changing)
+        .map(replica => in_transit(replica, "changing", snapshots))
 
   losses.worst_first(snapshots).map(lost)
     + snapshots.orphans().map(orphan)
@@ -72,6 +74,8 @@ pub fn findings(snapshots: Snapshots) -> List<Finding> {
     + snapshots.after.uninterpreted.map(entry => set_aside(entry, "after"))
     + snapshots.arriving().map(replica => in_transit(replica, "arriving", snapshots))
     + snapshots.leaving().map(replica => in_transit(replica, "leaving", snapshots))
+    + snapshots.copies_that_are(:changing)
+      .map(replica => in_transit(replica, "changing", snapshots))
 }
 
 // They suggest deleting the orphans, and nothing else.
@@ -148,6 +152,12 @@ pub fn print(snapshots: Snapshots) -> Tally {
   )
   prove io.printed() == lines_of(tally.findings)
   print_each(snapshots.leaving(), replica => in_transit(replica, "leaving", snapshots), edit tally)
+  prove io.printed() == lines_of(tally.findings)
+  print_each(
+    snapshots.copies_that_are(:changing),
+    replica => in_transit(replica, "changing", snapshots),
+    edit tally,
+  )
   prove io.printed() == lines_of(tally.findings)
   tally
 }
