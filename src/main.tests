@@ -585,6 +585,41 @@ test "a changing or arriving copy survives only if it matches the later catalog"
   })
 }
 
+test "values are pooled across rows and listings, and orphans give their sizes" with scenarios {
+  rows: List<Text> = [
+    at_cern("a", "20 -"),
+    "a CERN davs://eos.example:8444/dav/a - beef",
+    "p CERN root://eos.example//eos/s 1 -",
+    "q CERN root://eos.example//eos/s 2 -",
+  ]
+
+  with_tool(() => {
+    write_catalogs(rows, rows)
+    write_lines("cern", [
+      "/eos/a 21 -",
+      "/eos/s 2 -",
+      "/eos/x 999999999999999 -",
+      "/eos/w 0 1",
+      "/eos/y 04096 -",
+    ])
+    write_lines("sums", ["/eos//a - dead", "/eos/y 4096 7"])
+    write_lines("paths", ["/eos/x", "/eos/z"])
+    run = run_command("{arguments} --listing CERN=sums --listing CERN=paths")
+    expect run.stdout.lines() == [
+      "damaged\tCERN\t/eos/a\ta\tno surviving copy; size 21, expected 20; "
+        + "checksum 0000dead, expected 0000beef",
+      "damaged\tCERN\t/eos/s\tp\tno surviving copy; size 2, expected 1",
+      "orphan\tCERN\t/eos/w\t-\tdeletion suggested; size 0",
+      "orphan\tCERN\t/eos/x\t-\tdeletion suggested; size 999999999999999",
+      "orphan\tCERN\t/eos/y\t-\tdeletion suggested; size 4096",
+      "orphan\tCERN\t/eos/z\t-\tdeletion suggested",
+    ]
+
+    expect run.stderr.ends_with(" 0 in-transit; known orphan bytes: 1000000000004095\n")
+    expect run.exit_code == 1
+  })
+}
+
 fn run_in(world: World) -> CommandResult {
   write_file("rules", world.rules())
   write_file("before", world.catalog(:before))

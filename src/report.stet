@@ -2,7 +2,7 @@
 import io
 import printf
 import ./catalogs { Catalog, Uninterpreted }
-import ./contents { Contents, mismatch }
+import ./contents { ByteCount, Contents, mismatch }
 import ./losses { Loss }
 import ./paths { Place }
 import ./snapshots { Replica, Snapshots }
@@ -18,7 +18,14 @@ pub table Kind  | label: Str      | needs_attention: Bool {
 }
 
 // `subject` is a storage path, or an address that didn't lead to one.
-pub data Finding { kind: Kind, site: Text, subject: Text, name: Text, detail: Text }
+pub data Finding {
+  kind: Kind,
+  site: Text,
+  subject: Text,
+  name: Text,
+  detail: Text,
+  orphan_size: ByteCount? = none,  // The summary adds these up.
+}
 
 fn Finding.at(kind: Kind, place: Place, name: Str, detail: Str) -> Finding {
   Finding { kind, site: place.site, subject: Text(place.path), name, detail }
@@ -58,7 +65,7 @@ pub fn findings(snapshots: Snapshots) -> List<Finding> {
   // The losses lead, in their proved order. The proof of `print` needs the rest of the order too.
   claim result
     == losses.worst_first(snapshots).map(lost)
-      + snapshots.orphans().map(orphan)
+      + snapshots.orphans().map(place => orphan(place, snapshots))
       + snapshots.unmatched().map(place => unmatched(place, snapshots))
       + snapshots.before.uninterpreted.map(entry => set_aside(entry, "before"))
       + snapshots.after.uninterpreted.map(entry => set_aside(entry, "after"))
@@ -68,7 +75,7 @@ pub fn findings(snapshots: Snapshots) -> List<Finding> {
         .map(replica => in_transit(replica, "changing", snapshots))
 
   losses.worst_first(snapshots).map(lost)
-    + snapshots.orphans().map(orphan)
+    + snapshots.orphans().map(place => orphan(place, snapshots))
     + snapshots.unmatched().map(place => unmatched(place, snapshots))
     + snapshots.before.uninterpreted.map(entry => set_aside(entry, "before"))
     + snapshots.after.uninterpreted.map(entry => set_aside(entry, "after"))
@@ -137,7 +144,7 @@ pub fn print(snapshots: Snapshots) -> Tally {
   var tally = Tally.new()
   print_each(losses.worst_first(snapshots), lost, edit tally)
   prove io.printed() == lines_of(tally.findings)
-  print_each(snapshots.orphans(), orphan, edit tally)
+  print_each(snapshots.orphans(), place => orphan(place, snapshots), edit tally)
   prove io.printed() == lines_of(tally.findings)
   print_each(snapshots.unmatched(), place => unmatched(place, snapshots), edit tally)
   prove io.printed() == lines_of(tally.findings)
@@ -201,10 +208,12 @@ fn what_is_wrong(stored: Contents, expected: Contents) -> Text {
   notes
 }
 
-fn orphan(place: Place) -> Finding {
+fn orphan(place: Place, snapshots: Snapshots) -> Finding {
   claim result.is_about(:orphan, place)
 
-  Finding.at(:orphan, place, "-", "deletion suggested")
+  orphan_size = snapshots.storage.files.get(place)?.size
+  note = if orphan_size is some(size) { "; size {size}" } else { "" }
+  Finding { ..Finding.at(:orphan, place, "-", "deletion suggested{note}"), orphan_size }
 }
 
 fn unmatched(place: Place, snapshots: Snapshots) -> Finding {
@@ -256,6 +265,9 @@ fn in_transit(replica: Replica, direction: Str, snapshots: Snapshots) -> Finding
 
 pub type Tally {
   counts: Map<(Text, Kind), Int> = Map(),
+
+  // Ten thousand of the largest sizes would overflow an Int.
+  orphan_bytes: Map<Text, i128> = Map(),
   pub readonly findings: ProofOnly<List<Finding>> = proof_only([]),
 }
   claim every each in @findings { @counts.has((each.site, each.kind)) }
@@ -267,6 +279,7 @@ fn Tally.new() -> Tally { Tally {} }
 
 fn Tally.add(edit self, finding: Finding) {
   @counts.increment((finding.site, finding.kind))
+  if finding.orphan_size is some(size) { @orphan_bytes.get_or_insert(finding.site, 0) += size }
   @findings = proof_only(@findings + [finding])
 }
 
@@ -280,12 +293,12 @@ pub fn Tally.needs_attention(self) -> Bool {
 pub fn Tally.summary(self, snapshots: Snapshots) -> List<Text> {
   snapshots.storage.listed_sites.keys().sorted().map(site => {
     counts = Kind.all.map(kind => "{@counts.get((site, kind)) else 0} {kind.label}").join(", ")
-    note = if snapshots.is_doubted(site) {
-      "; no deletions are suggested, since an uninterpreted address may be here"
-    } else {
-      ""
+    var line = "{site}: {counts}"
+    if @orphan_bytes.get(site) is some(total) { line.add("; known orphan bytes: {total}") }
+    if snapshots.is_doubted(site) {
+      line.add("; no deletions are suggested, since an uninterpreted address may be here")
     }
 
-    "{site}: {counts}{note}"
+    line
   })
 }

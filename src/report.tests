@@ -58,6 +58,22 @@ test "the summary says where deletions are withheld" {
   ]
 }
 
+fn summary_notes(rows: [Text], files: [Text]) -> List<Text> {
+  snapshots = snapshots_of(rows, files, rows)
+  tally_of(snapshots).summary(snapshots).map(line => Text(line.cut_text("; ").1 else ""))
+}
+
+test "each site's orphan bytes are exact, from zero to more than 64 bits hold" {
+  huge = List.filled_by(20_000, i => "RAL /ceph/{i} 999999999999999 -")
+  expect summary_notes([], huge + ["CERN /eos/a 0 -"])
+    == ["known orphan bytes: 0", "known orphan bytes: 19999999999999980000"]
+}
+
+test "files that are kept, or whose size is unknown, add no orphan bytes" {
+  expect summary_notes(["d RAL gsiftp://ral.example/d"], ["RAL /ceph/d/a 5 -", "CERN /eos/a - 1"])
+    == ["", ""]
+}
+
 // One name begins the others, and they sort on both sides of a slash.
 table Name | text: Str {
   short    | "d"
