@@ -110,3 +110,8 @@ pub fn Readings.verdict(self) -> Verdict {
   if @stored.contradicts(@expected()) { return :damaged }
   if @stored.contradicts(@before) or @stored.contradicts(@after) { :changing } else { :consistent }
 }
+
+pub fn Readings.can_be_compared(self) -> Bool {
+  three = [@before, @stored, @after]
+  three.all(each => each.size is not none) or three.all(each => each.checksum is not none)
+}

@@ -8,7 +8,8 @@ const allowing_empty = arguments + " --allow-empty CERN"
 const row = "a\tCERN\troot://eos.example//eos/a\n"
 
 const all_clear = CommandResult {
-  stderr: "CERN: 0 lost, 0 damaged, 0 orphan, 0 unmatched, 0 uninterpreted, 0 in-transit\n",
+  stderr: "CERN: 0 lost, 0 damaged, 0 orphan, 0 unmatched, 0 uninterpreted, 0 in-transit; "
+    + "1 not compared\n",
 }
 
 // The machine starts with one file, which is in both catalogs and on storage.
@@ -72,7 +73,8 @@ test "rows on both sides of a batch's end are read" with scenarios {
     write_file("before", rows)
     write_file("after", rows)
     write_file("cern", List.filled_by(count, i => "/eos/{i}\n").join(""))
-    expect run_command(arguments) == all_clear
+    expect run_command(arguments)
+      == CommandResult { stderr: all_clear.stderr.replace("1 not", "{count} not") }
   })
 }
 
@@ -399,7 +401,8 @@ test "a cataloged folder's files aren't suggested for deletion" with scenarios {
     ]
 
     expect run.stderr
-      == "CERN: 1 lost, 0 damaged, 1 orphan, 3 unmatched, 0 uninterpreted, 1 in-transit\n"
+      == "CERN: 1 lost, 0 damaged, 1 orphan, 3 unmatched, 0 uninterpreted, 1 in-transit; "
+        + "1 not compared\n"
     expect run.exit_code == 1
   })
 }
@@ -488,7 +491,8 @@ test "damaged copies are ranked among the lost, and don't survive" with scenario
 
     expect run.stderr.lines() == [
       "CERN: 2 lost, 2 damaged, 0 orphan, 0 unmatched, 0 uninterpreted, 0 in-transit",
-      "DESY: 0 lost, 1 damaged, 0 orphan, 0 unmatched, 0 uninterpreted, 0 in-transit",
+      "DESY: 0 lost, 1 damaged, 0 orphan, 0 unmatched, 0 uninterpreted, 0 in-transit; "
+        + "1 not compared",
     ]
 
     expect run.exit_code == 1
@@ -521,6 +525,7 @@ test "an uninterpreted row's values don't hide damage" with scenarios {
         + `after, line 3: its parameter "x" may change which file is meant`,
     ]
 
+    expect run.stderr.contains(" 0 in-transit; 1 not compared; no deletions are suggested")
     expect run.exit_code == 1
   })
 }
@@ -554,7 +559,7 @@ test "a disagreement that may be a rewrite is in transit, and comes last" with s
       "in-transit\tCERN\t/eos/c\tc\tchanging, in the listing",
     ]
 
-    expect run.stderr.ends_with(" 5 in-transit\n")
+    expect run.stderr.ends_with(" 5 in-transit; 1 not compared\n")
     expect run.exit_code == 0
   })
 }

@@ -265,6 +265,10 @@ fn World.is_lost(self, name: Name, file: File) -> Bool {
     and @lists(:after, name, file)
 }
 
+fn World.is_in_all_three(self, name: Name, file: File) -> Bool {
+  @is_seen(file) and @lists(:before, name, file) and @lists(:after, name, file)
+}
+
 fn World.is_doubted(self, site: Site) -> Bool {
   (@lines(:before) + @lines(:after)).any(line => line.doubts(site))
 }
@@ -351,8 +355,16 @@ pub fn World.summary(self) -> Text {
       "{findings.count(line => line.starts_with("{kind}\t{site.label}\t"))} {kind}"
     })
 
-    note = "; no deletions are suggested, since an uninterpreted address may be here"
-    "{site.label}: {counts.join(", ")}{if @is_doubted(site) { note } else { "" }}\n"
+    files = @files().filter(file => file.folder.site == site)
+    not_compared = files.sum(file => Name.all.count(name => @is_in_all_three(name, file)))
+
+    var parts: List<Text> = [counts.join(", ")]
+    if not_compared > 0 { parts.push("{not_compared} not compared") }
+    if @is_doubted(site) {
+      parts.push("no deletions are suggested, since an uninterpreted address may be here")
+    }
+
+    "{site.label}: {parts.join("; ")}\n"
   })
 
   lines.join("")

@@ -291,9 +291,11 @@ pub fn Tally.needs_attention(self) -> Bool {
 
 // Returns a line for each listed site.
 pub fn Tally.summary(self, snapshots: Snapshots) -> List<Text> {
+  not_compared = snapshots.not_compared()
   snapshots.storage.listed_sites.keys().sorted().map(site => {
     counts = Kind.all.map(kind => "{@counts.get((site, kind)) else 0} {kind.label}").join(", ")
     var line = "{site}: {counts}"
+    if not_compared.get(site) is some(count) { line.add("; {count} not compared") }
     if @orphan_bytes.get(site) is some(total) { line.add("; known orphan bytes: {total}") }
     if snapshots.is_doubted(site) {
       line.add("; no deletions are suggested, since an uninterpreted address may be here")

@@ -74,6 +74,19 @@ test "files that are kept, or whose size is unknown, add no orphan bytes" {
     == ["", ""]
 }
 
+test "a copy that isn't compared is counted once for each file that has it" {
+  rows: List<Text> = [
+    "a CERN root://eos.example//eos/a 5 -",
+    "a CERN davs://eos.example:8444/dav/a - -",
+    "b CERN root://eos.example//eos/a - -",
+    "compared CERN root://eos.example//eos/a - 1",
+    "lost RAL gsiftp://ral.example/a - -",
+  ]
+
+  expect summary_notes(rows, ["CERN /eos/a - 1", "CERN /eos/x 7 -"])
+    == ["2 not compared; known orphan bytes: 7", ""]
+}
+
 // One name begins the others, and they sort on both sides of a slash.
 table Name | text: Str {
   short    | "d"

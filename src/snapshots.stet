@@ -105,6 +105,21 @@ pub fn Snapshots.copies_that_are(self, verdict: Verdict) -> List<Replica> {
   replicas
 }
 
+// Counts each site's copies that are in all three inputs, but have no value that's in all three.
+// A site with none has no entry.
+pub fn Snapshots.not_compared(self) -> Map<Text, Int> {
+  var counts = Map<Text, Int>()
+  for place, names in @after.names {
+    for name, _ in names {
+      if @readings(name, place) is some(readings) and not readings.can_be_compared() {
+        counts.increment(place.site)
+      }
+    }
+  }
+
+  counts
+}
+
 // Returns the stored files that neither catalog is known to list.
 fn Snapshots.strays(self) -> List<Place> {
   @storage.files.filter_map((place, _) => if @is_cataloged(place) {

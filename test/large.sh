@@ -30,8 +30,10 @@ test "$code" = 1
 
 twice=$((2 * thousands))
 diff - summary <<END
-CERN: $twice lost, 0 damaged, $thousands orphan, 0 unmatched, 0 uninterpreted, $thousands in-transit
-DESY: $thousands lost, 0 damaged, 0 orphan, 0 unmatched, 0 uninterpreted, 0 in-transit
+CERN: $twice lost, 0 damaged, $thousands orphan, 0 unmatched, 0 uninterpreted, $thousands in-transit; \
+$((997 * thousands)) not compared
+DESY: $thousands lost, 0 damaged, 0 orphan, 0 unmatched, 0 uninterpreted, 0 in-transit; \
+$((999 * thousands)) not compared
 END
 
 test "$(head -n "$twice" out | grep -c 'no surviving copy')" = "$twice"

@@ -19,7 +19,7 @@ expect_summary() {
 rows 'log.%d\tCERN\troot://eos.example//eos/logs.zip\n' | tee members_again > members
 echo /eos/logs.zip > archive
 expect_summary members members_again archive \
-  "0 lost, 0 damaged, 0 orphan, 0 unmatched, 0 uninterpreted, 0 in-transit"
+  "0 lost, 0 damaged, 0 orphan, 0 unmatched, 0 uninterpreted, 0 in-transit; $count not compared"
 
 # It's lost, or it's just arriving.
 expect_summary members members_again /dev/null \
@@ -30,8 +30,9 @@ expect_summary /dev/null members archive \
 # One name has many copies, and storage has lost one of them.
 rows 'set\tCERN\troot://eos.example//eos/%d\n' | tee copies_again > copies
 rows '/eos/%d\n' | sed 1d > stored
+rest=$((count - 1))
 expect_summary copies copies_again stored \
-  "1 lost, 0 damaged, 0 orphan, 0 unmatched, 0 uninterpreted, 0 in-transit"
+  "1 lost, 0 damaged, 0 orphan, 0 unmatched, 0 uninterpreted, 0 in-transit; $rest not compared"
 
 # One cataloged folder holds them all.
 printf 'set\tCERN\troot://eos.example//eos/set\n' | tee folder_again > folder
