@@ -1,7 +1,7 @@
 // These tests run the real main, and the real Python, on a simulated machine.
 import server/scenarios { CommandResult, run_command, start_command, write_file }
 import ./grid
-import ./model { Damage, File, Filing, Folder, Leaves, Style, World }
+import ./model { Damage, File, Filing, Folder, Leaves, Style, Value, Values, World }
 
 const arguments = "--rules rules --before before --listing CERN=cern --after after"
 const allowing_empty = arguments + " --allow-empty CERN"
@@ -652,8 +652,23 @@ fn expect_the_models_report(world: World) {
 }
 
 test "the report matches the model" (generated: World) with scenarios {
-  world = each(generated, generated.with_more_losses(), generated.with_one_entry())
+  world = each(
+    generated,
+    generated.with_more_losses(),
+    generated.with_more_damage(),
+    generated.with_one_entry(),
+  )
   with_tool(() => expect_the_models_report(world))
+}
+
+test "each way that a copy's values can agree or differ matches the model" with scenarios {
+  all = Value.all.flat_map(size => Value.all.map(checksum => Values { size, checksum }))
+  (before, after) = (each(all), each(all))
+  with_tool(
+    () => for listed in all {
+      expect_the_models_report(World.of_values(before, listed, after))
+    }
+  )
 }
 
 test "no odd character makes one file pass for another" with scenarios {
@@ -684,7 +699,13 @@ test "no file that a catalog means is suggested for deletion, however it's spell
 
 test "a damaged byte in any input doesn't crash the program" (position: u16, byte: u8)
     with scenarios {
-  (name, valid) = each(("rules", grid.rules_json), ("before", row), ("cern", "/eos/a\n"))
+  (name, valid) = each(
+    ("rules", grid.rules_json),
+    ("before", row),
+    ("before", row.replace("\n", "\t999999999999999\tffffffff\n")),
+    ("cern", "/eos/a\n"),
+    ("cern", "/eos/a\t999999999999999\tffffffff\n"),
+  )
   var contents = copy valid.bytes
   contents[Int(position) % contents.size] = byte
   with_tool(() => {

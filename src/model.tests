@@ -74,11 +74,30 @@ pub type Damage = intact | bad_port | no_protocol | one_slash | proxied
 pub type Filing = neighbor | own_site | unknown_site
 pub type Timing = both | before | after
 
-pub data Entry { name: Name, file: File, timing: Timing, style_before: Style, style_after: Style }
+// Each value is printed in one way. A catalog writes it like that, and a listing in another way.
+pub table Value | size: Str         | listed_size: Str  | checksum: Str | listed_checksum: Str {
+  unknown       | "-"               | "-"               | "-"           | "-"
+  zero          | "0"               | "000"             | "00000000"    | "0"
+  large         | "999999999999999" | "999999999999999" | "00c0ffee"    | "C0FFEE"
+}
+
+pub data Values { size: Value = :unknown, checksum: Value = :unknown }
+
+pub data Entry {
+  name: Name,
+  file: File,
+  timing: Timing,
+  style_before: Style,
+  style_after: Style,
+  values_before: Values = Values {},
+  values_after: Values = Values {},
+}
+
+pub data Stored { file: File, values: Values = Values {} }
 
 pub data World {
   entries: List<Entry>,
-  stored: List<File>,
+  stored: List<Stored>,
   leaves: Leaves,
   has_reversed_rules: Bool,
 }
@@ -93,9 +112,18 @@ pub fn World.with_more_losses(self) -> World {
   World { ..self, entries: @entries + settled }
 }
 
+// Damage is rarer still. Here storage has most of those files, and the catalogs agree.
+pub fn World.with_more_damage(self) -> World {
+  agreed = @entries.map(entry => Entry { ..entry, values_after: entry.values_before })
+  stored = @entries
+    .filter(entry => entry.timing != :after)
+    .map(entry => Stored { file: entry.file, values: entry.values_after })
+  World { ..self, entries: agreed, stored: stored + @stored }.with_more_losses()
+}
+
 // With many entries, every site is soon in doubt. This shows just what one entry puts in doubt.
 pub fn World.with_one_entry(self) -> World {
-  World { ..self, entries: copy @entries.first_items(1), stored: @files() }
+  World { ..self, entries: copy @entries.first_items(1), stored: @full_storage() }
 }
 
 // Returns a world where storage is full, and both catalogs have just these files, in one style.
@@ -109,8 +137,19 @@ pub fn World.of(files: [File], style: Style, leaves: Leaves) -> World {
   })
 
   world = World { entries, stored: [], leaves, has_reversed_rules: false }
-  World { ..world, stored: world.files() }
+  World { ..world, stored: world.full_storage() }
 }
+
+// Returns a world where one file has a lost copy, and a stored one that has these values.
+pub fn World.of_values(before: Values, values: Values, after: Values) -> World {
+  file = File { folder: :eos, is_second: false }
+  var world = World.of([file, File { ..file, folder: :ceph }], :plain, :plain)
+  world.entries[0].values_before = before
+  world.entries[0].values_after = after
+  World { ..world, stored: [Stored { file, values }] }
+}
+
+fn World.full_storage(self) -> List<Stored> { @files().map(file => Stored { file }) }
 
 pub fn World.rules(self) -> Text {
   var rules = copy Rule.all[..]
@@ -164,7 +203,7 @@ table prefix(folder: Folder, style: Style) -> Str {
   :ceph2       | _               => "root://ral.example//ceph2/"
 }
 
-data Line { name: Name, file: File, leaf: Text, style: Style }
+data Line { name: Name, file: File, leaf: Text, style: Style, values: Values }
 
 fn Line.prefix(self) -> Str { prefix(@file.folder, @style) }
 
@@ -219,14 +258,49 @@ fn Line.doubts(self, site: Site) -> Bool {
 fn World.lines(self, timing: Timing) -> List<Line> {
   @entries.filter(entry => entry.timing == :both or entry.timing == timing).map(entry => {
     style = if timing == :before { entry.style_before } else { entry.style_after }
-    Line { name: entry.name, file: entry.file, leaf: @leaf(entry.file), style }
+    values = if timing == :before { entry.values_before } else { entry.values_after }
+    Line { name: entry.name, file: entry.file, leaf: @leaf(entry.file), style, values }
   })
 }
 
+fn first_known(all: [Values]) -> Values {
+  Values {
+    size: all.first_where(each => each.size != :unknown)?.size else :unknown,
+    checksum: all.first_where(each => each.checksum != :unknown)?.checksum else :unknown,
+  }
+}
+
+fn Values.shared_with(self, other: Values) -> Values {
+  Values {
+    size: if @size == other.size { @size } else { :unknown },
+    checksum: if @checksum == other.checksum { @checksum } else { :unknown },
+  }
+}
+
+fn World.cataloged_values(self, timing: Timing, name: Name, file: File) -> Values {
+  own = @lines(timing)
+    .filter(line => line.name == name and line.file == file and line.is_understood())
+  first_known(own.map(line => line.values))
+}
+
+fn World.listed_values(self, file: File) -> Values {
+  first_known(@stored.filter(each => each.file == file).map(each => each.values))
+}
+
+// Lines that disagree are refused, so a line leaves out a value that an earlier one contradicts.
+// An input that knows no value doesn't have the two fields.
 pub fn World.catalog(self, timing: Timing) -> Text {
-  @lines(timing)
-    .map(line => "{line.name.written}\t{line.named_site()}\t{line.address()}\n")
-    .join("")
+  lines = @lines(timing)
+  has_values = lines.any(line => line.values != Values {})
+  var text = ""
+  for line in lines {
+    pooled = @cataloged_values(timing, line.name, line.file)
+    values = if line.is_understood() { line.values.shared_with(pooled) } else { line.values }
+    text.add("{line.name.written}\t{line.named_site()}\t{line.address()}")
+    text.add(if has_values { "\t{values.size.size}\t{values.checksum.checksum}\n" } else { "\n" })
+  }
+
+  text
 }
 
 fn World.is_below(self, file: File, other: File) -> Bool {
@@ -235,10 +309,21 @@ fn World.is_below(self, file: File, other: File) -> Bool {
 
 fn World.is_dataset(self, file: File) -> Bool { @is_below(File { ..file, is_second: false }, file) }
 
-fn World.stored_files(self) -> List<File> { @stored.filter(file => not @is_dataset(file)) }
+fn World.stored_at(self, site: Str) -> List<Stored> {
+  @stored.filter(each => each.file.site() == site and not @is_dataset(each.file))
+}
 
 pub fn World.listing(self, site: Str) -> Text {
-  @stored_files().filter(file => file.site() == site).map(file => "{@path(file)}\n").join("")
+  stored = @stored_at(site)
+  has_values = stored.any(each => each.values != Values {})
+  var text = ""
+  for each in stored {
+    Values { size, checksum } = each.values.shared_with(@listed_values(each.file))
+    text.add(@path(each.file))
+    text.add(if has_values { "\t{size.listed_size}\t{checksum.listed_checksum}\n" } else { "\n" })
+  }
+
+  text
 }
 
 // Returns the listed sites that a catalog or a listing has nothing for.
@@ -246,7 +331,7 @@ pub fn World.empty_sites(self) -> List<Text> {
   Site.all.filter(site => site.is_listed).map(site => Text(site.label)).filter(site => {
     not @lines(:before).any(line => line.named_site() == site)
       or not @lines(:after).any(line => line.named_site() == site)
-      or not @stored_files().any(file => file.site() == site)
+      or @stored_at(site).is_empty()
   })
 }
 
@@ -255,7 +340,7 @@ fn World.lists(self, timing: Timing, name: Name, file: File) -> Bool {
 }
 
 fn World.is_seen(self, file: File) -> Bool {
-  file.folder.site.is_listed and @stored.has(file) and not @is_dataset(file)
+  file.folder.site.is_listed and @stored.any(each => each.file == file) and not @is_dataset(file)
 }
 
 fn World.is_lost(self, name: Name, file: File) -> Bool {
@@ -267,6 +352,59 @@ fn World.is_lost(self, name: Name, file: File) -> Bool {
 
 fn World.is_in_all_three(self, name: Name, file: File) -> Bool {
   @is_seen(file) and @lists(:before, name, file) and @lists(:after, name, file)
+}
+
+// A copy's size, or else its checksum, in each of the three inputs.
+data Trio { before: Value, listed: Value, after: Value }
+
+fn differ(a: Value, b: Value) -> Bool { a != b and a != :unknown and b != :unknown }
+fn Trio.is_known(self) -> Bool { not [@before, @listed, @after].has(:unknown) }
+fn Trio.shows_damage(self) -> Bool { @is_known() and @before == @after and @listed != @after }
+
+fn World.trios(self, name: Name, file: File) -> [Trio; 2] {
+  before = @cataloged_values(:before, name, file)
+  listed = @listed_values(file)
+  after = @cataloged_values(:after, name, file)
+  [
+    Trio { before: before.size, listed: listed.size, after: after.size },
+    Trio { before: before.checksum, listed: listed.checksum, after: after.checksum },
+  ]
+}
+
+fn World.is_damaged(self, name: Name, file: File) -> Bool {
+  @is_in_all_three(name, file)
+    and @trios(name, file).all(trio => not differ(trio.before, trio.after))
+    and @trios(name, file).any(trio => trio.shows_damage())
+}
+
+fn World.is_changing(self, name: Name, file: File) -> Bool {
+  @is_in_all_three(name, file) and not @is_damaged(name, file) and @trios(name, file).any(trio => {
+    values = [trio.before, trio.listed, trio.after]
+    values.has(:zero) and values.has(:large)
+  })
+}
+
+fn World.is_not_compared(self, name: Name, file: File) -> Bool {
+  @is_in_all_three(name, file) and not @trios(name, file).any(trio => trio.is_known())
+}
+
+fn World.is_bad(self, name: Name, file: File) -> Bool {
+  @is_lost(name, file) or @is_damaged(name, file)
+}
+
+fn World.faults(self, name: Name, file: File) -> List<Text> {
+  if not @is_damaged(name, file) { return [] }
+  [size, sum] = @trios(name, file)
+  var faults = List<Text>()
+  if size.shows_damage() {
+    faults.push("size {size.listed.size}, expected {size.after.size}")
+  }
+
+  if sum.shows_damage() {
+    faults.push("checksum {sum.listed.checksum}, expected {sum.after.checksum}")
+  }
+
+  faults
 }
 
 fn World.is_doubted(self, site: Site) -> Bool {
@@ -282,9 +420,12 @@ fn World.copies(self, files: [File], adjective: Str) -> List<Text> {
 fn World.losses(self) -> List<Text> {
   var losses = List<((Int, Int, Bool), Text)>()
   for name in Name.all {
-    others = @files().filter(file => @lists(:after, name, file) and not @is_lost(name, file))
-    seen = others.filter(file => @is_seen(file))
-    unchecked = others.filter(file => not @is_seen(file))
+    others = @files().filter(file => @lists(:after, name, file) and not @is_bad(name, file))
+    unchecked = others.filter(file => {
+      not @is_seen(file) or @trios(name, file).any(trio => differ(trio.listed, trio.after))
+    })
+
+    seen = others.filter(file => not unchecked.has(file))
     is_unclear = @lines(:after).any(line => line.name == name and not line.is_understood())
 
     var notes = @copies(seen, "surviving") + @copies(unchecked, "unchecked")
@@ -293,8 +434,10 @@ fn World.losses(self) -> List<Text> {
       notes.insert(0, if notes.is_empty() { "no surviving copy" } else { "no copy seen" })
     }
 
-    for file in @files().filter(file => @is_lost(name, file)) {
-      line = "lost\t{file.site()}\t{@path(file)}\t{name.printed}\t{notes.join("; ")}"
+    for file in @files().filter(file => @is_bad(name, file)) {
+      kind = if @is_lost(name, file) { "lost" } else { "damaged" }
+      details = (notes + @faults(name, file)).join("; ")
+      line = "{kind}\t{file.site()}\t{@path(file)}\t{name.printed}\t{details}"
       losses.push(((seen.size, unchecked.size, is_unclear), line))
     }
   }
@@ -322,6 +465,7 @@ pub fn World.findings(self) -> List<Text> {
   var unmatched = List<Text>()
   var arriving = List<Text>()
   var leaving = List<Text>()
+  var changing = List<Text>()
   for file in @files().filter(file => file.folder.site.is_listed) {
     place = "{file.site()}\t{@path(file)}"
     if @is_seen(file) and not lines.any(line => line.file == file and line.is_understood()) {
@@ -330,7 +474,9 @@ pub fn World.findings(self) -> List<Text> {
       } else if lines.any(line => @is_below(file, line.file) and line.is_understood()) {
         unmatched.push("unmatched\t{place}\t-\tkeep: a catalog lists a folder above it")
       } else {
-        orphans.push("orphan\t{place}\t-\tdeletion suggested")
+        value = @listed_values(file).size
+        note = if value == :unknown { "" } else { "; size {value.size}" }
+        orphans.push("orphan\t{place}\t-\tdeletion suggested{note}")
       }
     }
 
@@ -339,13 +485,15 @@ pub fn World.findings(self) -> List<Text> {
       match (@lists(:before, name, file), @lists(:after, name, file)) {
         (false, true) => arriving.push("in-transit\t{place}\t{name.printed}\tarriving, {state}")
         (true, false) => leaving.push("in-transit\t{place}\t{name.printed}\tleaving, {state}")
+        _ if @is_changing(name, file) =>
+          changing.push("in-transit\t{place}\t{name.printed}\tchanging, in the listing")
         else => {}
       }
     }
   }
 
   uninterpreted = @uninterpreted(:before) + @uninterpreted(:after)
-  @losses() + orphans + unmatched + uninterpreted + arriving + leaving
+  @losses() + orphans + unmatched + uninterpreted + arriving + leaving + changing
 }
 
 pub fn World.summary(self) -> Text {
@@ -356,10 +504,16 @@ pub fn World.summary(self) -> Text {
     })
 
     files = @files().filter(file => file.folder.site == site)
-    not_compared = files.sum(file => Name.all.count(name => @is_in_all_three(name, file)))
+    not_compared = files.sum(file => Name.all.count(name => @is_not_compared(name, file)))
+    orphan_sizes = files
+      .filter(
+        file => findings.any(line => line.starts_with("orphan\t{site.label}\t{@path(file)}\t"))
+      )
+      .filter_map(file => @listed_values(file).size.size.to_int())
 
     var parts: List<Text> = [counts.join(", ")]
     if not_compared > 0 { parts.push("{not_compared} not compared") }
+    if not orphan_sizes.is_empty() { parts.push("known orphan bytes: {orphan_sizes.sum()}") }
     if @is_doubted(site) {
       parts.push("no deletions are suggested, since an uninterpreted address may be here")
     }
