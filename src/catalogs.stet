@@ -76,6 +76,10 @@ pub spec fn Catalog.states(self, name: Text, place: Place, value: Value) -> Bool
   @names.get(place) is some(names) and names.get(name) is some(known) and known.has(value)
 }
 
+pub fn Catalog.has_values(self) -> Bool {
+  @names.any((_, names) => names.any((_, known) => known != Contents {}))
+}
+
 pub fn Catalog.has_file_at(self, place: Place) -> Bool {
   claim result == any name: Text { @lists(name, place) }
 

@@ -90,7 +90,11 @@ pub fn Snapshots.readings(self, name: Text, place: Place) -> Readings? {
 
 // Returns the copies that have this verdict, by site, path and name.
 pub fn Snapshots.copies_that_are(self, verdict: Verdict) -> List<Replica> {
+  proved require verdict != :consistent
   claim every replica: Replica { result.has(replica) == @has_verdict(replica, verdict) }
+
+  // Nothing can disagree then, and looking up millions of copies takes seconds.
+  if not @before.has_values() and not @after.has_values() { return [] }
 
   var replicas = List<Replica>()
   for place, names in @after.names {
