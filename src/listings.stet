@@ -19,7 +19,7 @@ pub fn parse_line(line: Str, site: Str, sites: Sites) -> Entry {
           and result.contents.is_written_as(size.bytes, checksum.bytes)
       }
   } else {
-    succeeds == parse_path(line, site, sites) succeeds
+    succeeds == (not line.has('\t') and parse_path(line, site, sites) succeeds)
       and if succeeds {
         result.place == parse_path(line, site, sites) and result.contents == Contents {}
       }

@@ -98,7 +98,20 @@ pub fn Snapshots.copies_that_are(self, verdict: Verdict) -> List<Replica> {
 
   var replicas = List<Replica>()
   for place, names in @after.names {
+    invariant every replica: Replica {
+      replicas.has(replica) == (@has_verdict(replica, verdict) and not _rest.has(replica.place))
+    }
+
+    spec earlier = replicas
     for name, _ in names {
+      invariant every replica: Replica {
+        replicas.has(replica)
+          == (earlier.has(replica)
+            or (replica.place == place
+              and not _rest.has(replica.name)
+              and @has_verdict(replica, verdict)))
+      }
+
       if @readings(name, place) is some(readings) and readings.verdict() == verdict {
         replicas.push(Replica { place, name })
       }
