@@ -23,11 +23,14 @@ awk -v count="${thousands}000" 'BEGIN {
   }
 }'
 
-code=0
-"$PROGRAM" --rules rules.json --before before --listing CERN=cern --listing DESY=desy \
-  --after after > out 2> summary || code=$?
-test "$code" = 1
+run() {
+  code=0
+  "$PROGRAM" --rules rules.json --before before --listing CERN=cern --listing DESY=desy \
+    --after after > out 2> summary || code=$?
+  test "$code" = 1
+}
 
+run
 twice=$((2 * thousands))
 diff - summary <<END
 CERN: $twice lost, 0 damaged, $thousands orphan, 0 unmatched, 0 uninterpreted, $thousands in-transit; \
@@ -38,3 +41,19 @@ END
 
 test "$(head -n "$twice" out | grep -c 'no surviving copy')" = "$twice"
 test "$(grep -c '1 surviving copy' out)" = "$thousands"
+
+# Now every line has values, and DESY has truncated each copy that survived.
+for input in before after cern desy; do
+  awk '{ print $0 "\t" ($0 ~ /^\/pnfs.*000\.pool/ ? "0" : "100000000000000") "\tc0ffee" }' \
+    $input > sized
+  mv sized $input
+done
+
+run
+diff - summary <<END
+CERN: $twice lost, 0 damaged, $thousands orphan, 0 unmatched, 0 uninterpreted, \
+$thousands in-transit; known orphan bytes: ${thousands}00000000000000
+DESY: $thousands lost, $thousands damaged, 0 orphan, 0 unmatched, 0 uninterpreted, 0 in-transit
+END
+
+test "$(head -n "$((2 * twice))" out | grep -c 'no surviving copy')" = "$((2 * twice))"

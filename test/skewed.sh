@@ -27,6 +27,14 @@ expect_summary members members_again /dev/null \
 expect_summary /dev/null members archive \
   "0 lost, 0 damaged, 0 orphan, 0 unmatched, 0 uninterpreted, $count in-transit"
 
+# It's damaged, or it's being rewritten.
+rows 'log.%d\tCERN\troot://eos.example//eos/logs.zip\t20\t-\n' | tee sized_again > sized
+printf '/eos/logs.zip\t10\t-\n' > truncated
+expect_summary sized sized_again truncated \
+  "0 lost, $count damaged, 0 orphan, 0 unmatched, 0 uninterpreted, 0 in-transit"
+expect_summary members sized truncated \
+  "0 lost, 0 damaged, 0 orphan, 0 unmatched, 0 uninterpreted, $count in-transit; $count not compared"
+
 # One name has many copies, and storage has lost one of them.
 rows 'set\tCERN\troot://eos.example//eos/%d\n' | tee copies_again > copies
 rows '/eos/%d\n' | sed 1d > stored
