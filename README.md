@@ -1,6 +1,6 @@
 # Grid Storage Roll Call
 
-`rollcall` compares the listings of grid storage with the file catalog, as it was before and after they were taken. It reports lost files, with the worst first, and orphans, and keeps both apart from transfers in progress. It only reads: nothing is ever deleted.
+`rollcall` compares the listings of grid storage with the file catalog, as it was before and after they were taken. It reports lost and damaged files, with the worst first, and orphans, and keeps both apart from transfers in progress. It only reads: nothing is ever deleted.
 
 ## Running it
 Building needs Python 3.11 or later and a C compiler. Keep the folder out/ together, since it holds the Python that splits addresses.
@@ -20,10 +20,19 @@ Each finding is a line of five fields, with tabs between them: its kind, the sit
 | Kind | Meaning |
 |-|-|
 | `lost` | Both catalogs list this copy, and the site's listing doesn't. |
-| `orphan` | Storage has it, and neither catalog lists it or a folder above it. These are the deletion suggestions. |
+| `damaged` | Storage has this copy, but with another size or checksum than both catalogs give, and the catalogs disagree on neither. It's ranked among the lost. |
+| `orphan` | Storage has it, and neither catalog lists it or a folder above it. These are the deletion suggestions. The details give the size, if it's known. |
 | `unmatched` | It would be an orphan, but the site has an uninterpreted address, or else a catalog lists a folder above it. |
 | `uninterpreted` | This address wasn't mapped to a path. The details say why. |
-| `in-transit` | Only one catalog lists this copy, so it was arriving or leaving. |
+| `in-transit` | Only one catalog lists this copy, so it was arriving or leaving. Or it's changing: both list it and storage has it, but their values disagree in any other way, so it may have been rewritten. |
+
+A damaged copy's details end with what's wrong, as in `no surviving copy; size 10, expected 20; checksum 0000abcd, expected 00c0ffee`. It's never counted among a file's copies. Any other copy whose listing contradicts the later catalog is unchecked, and not surviving. An unknown value contradicts nothing, so a copy with no values survives just by being listed.
+
+A site's summary looks like this:
+
+    CERN: 1 lost, 2 damaged, 1 orphan, 0 unmatched, 0 uninterpreted, 0 in-transit; 7 not compared; known orphan bytes: 4096
+
+`not compared` counts the copies that are in both catalogs and the listing, but have no value that all three give, so damage to them can't be reported. It's left out at 0. The bytes are left out if no orphan has a size.
 
 An uninterpreted address counts against the site that its line names, and against any site whose host appears in it, even if it's too damaged to split.
 
@@ -40,6 +49,12 @@ An upload that begins before the listing and isn't registered until after the se
 - **A listing** has the absolute path of every file in a site's folders, one to a line, as `find /eos -type f` prints them, with no empty lines between or after them. Give `--listing` for each site that you want checked.
 - **The rules** give each site some address prefixes, and the storage folder that each leads to. The longest prefix that matches is used. `ignored_parameters` names the query parameters that don't change which file is meant.
 
+A catalog's or a listing's lines may end with two more fields, each after a tab: the size in bytes, as 1 to 15 decimal digits, and the Adler-32 checksum, as 1 to 8 hexadecimal digits in either case. Write `-` for a value that's unknown, since an empty field is refused. Within one file, every line has the two fields or none does. With GNU find, this lists storage with sizes:
+
+    find /eos -type f -printf '%p\t%s\t-\n'
+
+One catalog's rows for the same logical file and stored file pool their known values. So do a site's lines for one path, so checksums can come in a second `--listing`. If pooled values disagree, there's no report.
+
 For each site with a `--listing`, both catalogs must have a row that names the site, even if its address is uninterpreted, and each of its listing files must have a path. Otherwise there's no report. If a site really is new, retired or wiped, `--allow-empty SITE` lifts these checks for that site alone, and its empty inputs are believed. The option can be repeated, and has to name a listed site.
 
 ## Limits
@@ -48,11 +63,12 @@ For each site with a `--listing`, both catalogs must have a row that names the s
 - A cataloged folder keeps only the files below its own storage path, and not those that a longer prefix maps elsewhere.
 - One stored name with a control character or a final blank stops the whole report, and so does one that isn't UTF-8.
 
-This command, for GNU find, leaves out the paths with a control character or a final blank. Its last line covers Unicode's control characters, line separators and direction marks. The files that it leaves out aren't checked.
+This command, for GNU find, lists sizes too, and leaves out the paths with a control character or a final blank. Its `-regex` covers Unicode's control characters, line separators and direction marks. The files that it leaves out aren't checked.
 
     LC_ALL=C find /eos -type f ! -path '*[[:cntrl:]]*' ! -name '* ' \
       -regextype posix-extended \
-      ! -regex "$(printf '.*(\302[\200-\237]|\330\234|\342\200[\216\217\250-\256]|\342\201[\246-\251]).*')"
+      ! -regex "$(printf '.*(\302[\200-\237]|\330\234|\342\200[\216\217\250-\256]|\342\201[\246-\251]).*')" \
+      -printf '%p\t%s\t-\n'
 
 ## Addresses
 The protocols are `root`, `roots`, `xroot`, `xroots`, `srm`, `gsiftp`, `http`, `https`, `dav`, `davs`, `dcap` and `gsidcap`. Each protocol, host and port needs its own rule.
@@ -76,31 +92,35 @@ The proofs start from the rules as they were loaded, the lines as they were read
 **Catalogs and listings**
 - Each row becomes a copy at the path that its address maps to, or is kept as uninterpreted if it maps to none. Adding rows to a catalog adds nothing else, and two addresses that map to one path are one copy.
 - Storage has exactly the paths that the listings' lines gave. A bad row or path is never skipped.
+- A size or a checksum is accepted exactly when it's `-` or has the digits given above, and it's read as the number that they spell.
+- A copy in a catalog, or a path in storage, has exactly the known values of its own lines. If those disagree, there's no report.
 - Unless `--allow-empty` names it, there's no report if a listed site has no row in one of the catalogs, or no path in one of its listing files.
 
 **Findings**
 - A copy is printed as `lost` exactly when both catalogs list it, and its site was listed without it.
+- A copy is printed as `damaged` exactly when the catalogs disagree on neither value, and its listing contradicts one that both give. It's never an orphan.
 - A stored file is printed as an `orphan` exactly when neither catalog lists it or a path above it at its site, and no uninterpreted address counts against its site. No orphan has a listed or cataloged file below it.
-- A lost file's surviving copies are exactly the stored files that the later catalog gives it and a listing shows, each counted once.
-- A loss says "no surviving copy" exactly when the later catalog has only lost copies for the file, and no uninterpreted address. It says "no copy seen" exactly when none survives otherwise.
+- A loss is a lost or a damaged copy. Its surviving copies are exactly the stored files that the later catalog gives its file, and that a listing shows with no size or checksum that contradicts that catalog. Each is counted once, and a damaged copy is neither surviving nor unchecked.
+- A loss says "no surviving copy" exactly when the later catalog has only lost or damaged copies for the file, and no uninterpreted address. It says "no copy seen" exactly when none survives otherwise.
 - Losses lead the report, in order of how many copies survive, so those with none come first.
-- Every uninterpreted address is printed. A copy at a listed site is in transit exactly when just one catalog lists it.
+- Every uninterpreted address is printed. A copy at a listed site is in transit exactly when just one catalog lists it, or else it's in both and in the listing, isn't damaged, and two of the three disagree on a value.
 - Each finding is one line of five fields, whatever its name or address holds.
 - Once a report is written, the exit code is 0 exactly when it has only transfers, and otherwise 1. Input that's refused gives 2, and prints no findings.
 
 ## What's only tested or checked
 Python's split of each address is checked on every call: if the parts don't spell the address again, it's uninterpreted. That check is itself only tested, and so are these:
 - Loading the rules from JSON, and reading a file as lines, including which site each listing belongs to.
+- That a file is refused if only some of its lines have values.
 - That good input is accepted, and that one pipe is never read twice.
 - That `--allow-empty` does lift the checks and has to name a listed site, and the words of each refusal.
 - Finding a host under invalid or repeated escapes, and noticing an inner address that has lost a slash.
 - Each protocol's default port and family, and that a host's case doesn't matter.
 - That an address with a query or an escape is accepted when it should be. For any other, that's proved, unless its path has `://` or a folder named for a protocol and a colon, such as `root:` in any case.
 - That no finding is printed twice, and that a path is printed exactly.
-- The words of the report, including each kind's name, the copies that a loss names, the `unmatched` and `in-transit` lines, and the summary.
+- The words of the report, including each kind's name, the copies that a loss names, the sizes and checksums that are printed, the `unmatched` and `in-transit` lines, and the summary with its counts and orphan bytes.
 
-The tests compare the whole command with a simple model, on generated grids that have nested prefixes, two sites on one host, odd characters in names, and misfiled or damaged addresses. Nothing has been tried on a real catalog.
+The tests compare the whole command with a simple model, on generated grids that have nested prefixes, two sites on one host, odd characters in names, misfiled or damaged addresses, and sizes and checksums. They also try each of a copy's six values as unknown or one of two numbers, in every combination. Nothing has been tried on a real catalog.
 
 No check can tell whose an address is if its line names the wrong site and its host is missing or unknown. It then counts only against the site that's named.
 
-Everything is held in memory. Two catalogs of two million rows each took under a minute and 1.4 GB, or 2.4 GB with every file lost. A logical file is expected to have few copies, since the work for each one that's lost grows with their number.
+Everything is held in memory. Two catalogs of two million rows each took under a minute and 1.4 GB, or 2.4 GB with every file lost, and 2.7 GB with every file damaged. A logical file is expected to have few copies, since the work for each one that's lost or damaged grows with their number.

@@ -13,7 +13,7 @@ import ./snapshots { Snapshots }
 
 type Listings = List<(Text, cli.File)> where it.size > 0, "give one for at least one site"
 
-// Finds lost files and orphans, by comparing storage listings with the file catalog.
+// Finds lost and damaged files and orphans, by comparing storage listings with the file catalog.
 data Options {
   rules: cli.File,           // the site rules, in JSON
   before: cli.File,          // the catalog, from before storage was listed
