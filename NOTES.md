@@ -1,8 +1,7 @@
 # Notes
 
 ## Open questions
-- **Should a copy be checked against the values of its file's other copies?** It isn't, since only rows for one stored file are pooled. Say that the later catalog gives a file the size 20 at CERN and `-` at DESY, and DESY's listing says 10. DESY's copy is still called surviving. The safer answer is to call it unchecked.
-- **Is an empty size or checksum field "absent"?** It's taken not to be, so it exits with 2. A value is absent only if its file doesn't have the two fields. A dump that writes a null as nothing has to write `-`.
+- **Should `--group-orphans` group a folder that has a cataloged path below it, which the listing doesn't show?** The ticket looks only at the listing, so it would. It isn't grouped, because of rules 2 and 8. Say that `/eos/run/a` and `/eos/run/b` are orphans, and `/eos/run/new` arrived after the listing. Deleting the whole folder would take the new file. A lost or a leaving copy holds its folders back too, since it may be there by the time they're deleted.
 
 ## Rules that must always hold
 1. A file is called lost only if both catalogs list it and storage doesn't have it, and no such file is left out.
@@ -12,9 +11,10 @@
 5. Files with no surviving copy come first, whether they're lost or damaged.
 6. No address is guessed at or dropped: it leads to one storage path, or it's reported as uninterpreted.
 7. Unless I allow it for that site, I get no report when a catalog or a listing has nothing for a site that I'm checking.
-8. I'm never told to delete a file that either catalog lists, or one below a path that either lists.
+8. I'm never told to delete a file that either catalog lists, by itself or with its folder, or one below a path that either lists.
 9. A copy is called damaged only if storage contradicts a value that both catalogs give, and it's never suggested for deletion.
-10. A copy whose size or checksum contradicts the later catalog is never called surviving.
+10. A copy whose size or checksum contradicts its own rows in the later catalog is never called surviving.
+11. Each orphan is reported exactly once, on its own line or in one folder's count.
 
 ## Other rules
 - A site's host is looked for anywhere in an uninterpreted address, by whole labels, in any case, as it's written or under any number of `%` escapes. If the rules know neither the site that its line names nor the host that Python finds, it counts against all sites.
@@ -33,6 +33,8 @@
 - A copy whose catalogs disagree on one value is changing, and not damaged, even if the listing contradicts the other value and both catalogs give it.
 - Like `lost`, the counts `damaged` and `not compared` count a stored file once for each logical file that has it. A changing copy may also be counted as not compared.
 - Known orphan bytes leave out `unmatched` files. The total is printed even if it's 0, so long as an orphan has a size.
+- A grouped folder's known sizes count toward the known orphan bytes, even if its line gives no size.
+- Only a site's own rules keep its folders from being grouped, and only by their `folder`, not their `prefix`.
 - The refusal of an empty input names the site, the file and `--allow-empty`. If several fall short, it names one.
 - A listing is refused if it has a path outside its site's folders, or a folder, which is known by a final slash, by a listed file below it, or, if no catalog lists the path itself, by a cataloged file below it. So is one with a path that has a control character, a `.` or `..`, or a final blank.
 - A catalog or a listing is refused if it isn't UTF-8, or if its last line has no line ending, since it may have been cut short. CR LF and a byte-order mark are accepted, and so are empty lines in a catalog. There are no comments or headers.

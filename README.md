@@ -61,6 +61,7 @@ For each site with a `--listing`, both catalogs must have a row that names the s
 - Sites that share storage under different hosts must be written as one site. Otherwise each one's files are orphans at the other.
 - An address must not lead to a link. The link would be called lost, and its target an orphan unless that's cataloged too.
 - A cataloged folder keeps only the files below its own storage path, and not those that a longer prefix maps elsewhere.
+- A copy is compared only with its own rows' values, and not with those of its file's other copies. If the later catalog gives a file the size 20 at CERN and `-` at DESY, then DESY's copy is called surviving even if it's listed with the size 10.
 - One stored name with a control character or a final blank stops the whole report, and so does one that isn't UTF-8.
 
 This command, for GNU find, lists sizes too, and leaves out the paths with a control character or a final blank. Its `-regex` covers Unicode's control characters, line separators and direction marks. The files that it leaves out aren't checked.
