@@ -20,6 +20,8 @@ pub const rules_json = `
   }
   `
 
+pub fn rule_folders() -> Set<Place> { Sites.parse(rules_json).folders() }
+
 // Each line is a catalog's row, with spaces in place of its tabs.
 pub fn catalog_of(lines: [Text]) -> Catalog {
   var catalog = Catalog.new(), rows = List<Row>()

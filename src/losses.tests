@@ -1,9 +1,14 @@
-import ./grid { catalog_of, place, storage_of }
+import ./grid { catalog_of, place, rule_folders, storage_of }
 
 // CERN and RAL are listed, and DESY isn't.
 fn losses_of(before: [Text], files: [Text], after: [Text]) -> List<Loss> {
   storage = storage_of(["CERN", "RAL"], files)
-  worst_first(Snapshots { before: catalog_of(before), storage, after: catalog_of(after) })
+  worst_first(Snapshots {
+    before: catalog_of(before),
+    storage,
+    after: catalog_of(after),
+    rule_folders: rule_folders(),
+  })
 }
 
 fn at_cern(name: Str) -> Text { "{name} CERN root://eos.example//eos/{name}" }

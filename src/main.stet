@@ -82,7 +82,7 @@ fn read_snapshots(options: Options) -> Snapshots {
   inputs.refuse_missing_site(options.before, before, needed)
   inputs.refuse_missing_site(options.after, after, needed)
 
-  snapshots = Snapshots { before, storage, after }
+  snapshots = Snapshots { before, storage, after, rule_folders: sites.folders() }
   if (snapshots.storage.listed_folder() else snapshots.unentered_folder()) is some(folder) {
     fail BadInput { message: "the listing for {folder.site} has a folder in it: {folder.path}" }
   }

@@ -15,6 +15,10 @@ pub spec fn Place.is_below(self, folder: Place) -> Bool {
   @site == folder.site and @path.is_below(folder.path)
 }
 
+pub fn Place.is_inside(self, folder: Place) -> Bool {
+  @site == folder.site and @path.is_inside(folder.path)
+}
+
 pub table Flaw   | message: Str {
   not_absolute   | "the path doesn't begin with a slash"
   dot_name       | "the path has a . or a .. in it"

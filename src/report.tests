@@ -1,8 +1,13 @@
-import ./grid { catalog_of, storage_of }
+import ./grid { catalog_of, rule_folders, storage_of }
 
 fn snapshots_of(before: [Text], files: [Text], after: [Text]) -> Snapshots {
   storage = storage_of(["RAL", "CERN"], files)
-  Snapshots { before: catalog_of(before), storage, after: catalog_of(after) }
+  Snapshots {
+    before: catalog_of(before),
+    storage,
+    after: catalog_of(after),
+    rule_folders: rule_folders(),
+  }
 }
 
 fn tally_of(snapshots: Snapshots) -> Tally {

@@ -1,7 +1,7 @@
 // The site rules, which map addresses to storage paths.
 import json { Json }
 import ./addresses { Door, Location, Problem }
-import ./paths { StoragePath }
+import ./paths { Place, StoragePath }
 import ./urls { Parts, Urls }
 
 // The rules file holds one of these under each site's name.
@@ -210,6 +210,16 @@ pub fn Sites.can_address(self, name: Str, path: StoragePath) -> Bool {
   claim result == any rule in @rules_of(name) { path.is_below(rule.folder) }
 
   @by_name.get(name) is some(site) and site.rules.any(rule => path.is_inside(rule.folder))
+}
+
+// Returns every folder that a site's rules lead to.
+pub fn Sites.folders(self) -> Set<Place> {
+  var folders = Set<Place>()
+  for name, site in @by_name {
+    for rule in site.rules { folders.add(Place { site: name, path: rule.folder }) }
+  }
+
+  folders
 }
 
 // Returns the sites where an uninterpreted address may have its file: the one that the catalog

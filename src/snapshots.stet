@@ -6,7 +6,12 @@ import ./paths { Place }
 import ./sites { Sites }
 import ./urls { Parts }
 
-pub data Snapshots { before: Catalog, storage: Storage, after: Catalog }
+pub data Snapshots {
+  before: Catalog,
+  storage: Storage,
+  after: Catalog,
+  rule_folders: Set<Place>,  // The folders that each site's rules name.
+}
 
 // A logical file's copy at one place.
 pub data Replica { place: Place, name: Text }

@@ -1,4 +1,4 @@
-import ./grid { catalog_of, place, storage_of }
+import ./grid { catalog_of, place, rule_folders, storage_of }
 
 // Returns everything that's found, given the two catalogs and the files that CERN and RAL list.
 fn verdicts(before: [Text], files: [Text], after: [Text]) -> List<Text> {
@@ -6,6 +6,7 @@ fn verdicts(before: [Text], files: [Text], after: [Text]) -> List<Text> {
     before: catalog_of(before),
     storage: storage_of(["CERN", "RAL"], files),
     after: catalog_of(after),
+    rule_folders: rule_folders(),
   }
 
   snapshots.lost().map(replica => "lost {replica.name}")
