@@ -1,4 +1,5 @@
 // rollcall --rules FILE --before FILE --listing SITE=FILE... --after FILE [--allow-empty SITE]...
+//   [--group-orphans]
 //
 // Prints the findings on standard output, and a summary of each site on standard error.
 import cli
@@ -20,6 +21,7 @@ data Options {
   listings: Listings,        // the paths of all of a site's files, one to a line
   after: cli.File,           // the catalog, from after storage was listed
   may_be_empty: List<Text>,  // a site that's new, retired or wiped, so its inputs may be empty
+  group_orphans: Bool,       // report a folder that has only orphans on one line
 }
 
 Options is cli.Cli {
@@ -96,8 +98,8 @@ spec fn was_read(catalog: Catalog, file: cli.File) -> Bool {
   }
 }
 
-fn print_report(snapshots: Snapshots) -> Tally {
-  tally = report.print(snapshots)
+fn print_report(snapshots: Snapshots, group_orphans: Bool) -> Tally {
+  tally = report.print(snapshots, group_orphans)
   for line in tally.summary(snapshots) { io.print_error(printf.replace_control_chars(line)) }
   tally
 }
@@ -108,11 +110,11 @@ fn report_error(exit_code: u8, message: Str) -> u8 {
 
 fn main() -> u8 {
   // The output is the report on the files that were read, and bad input gives none of it.
-  claim before report.print(given) {
+  claim before report.print(given, _) {
     last read_snapshots returned found and identical(found, given)
   }
 
-  claim every report.print(_) returned tally {
+  claim every report.print(_, _) returned tally {
     io.printed() == report.lines_of(tally.findings)
       and result == if any each in tally.findings { each.kind != :in_transit } { 1 } else { 0 }
   }
@@ -128,7 +130,7 @@ fn main() -> u8 {
     }
   }
 
-  tally = print_report(snapshots) catch e {
+  tally = print_report(snapshots, options.group_orphans) catch e {
     return report_error(3, "the report is incomplete: {e}")
   }
 

@@ -2,7 +2,8 @@
 import io
 import printf
 import ./catalogs { Catalog, Uninterpreted }
-import ./contents { ByteCount, Contents, mismatch }
+import ./contents { Contents, mismatch }
+import ./deletions { Deletion }
 import ./losses { Loss }
 import ./paths { Place }
 import ./snapshots { Replica, Snapshots }
@@ -24,7 +25,10 @@ pub data Finding {
   subject: Text,
   name: Text,
   detail: Text,
-  orphan_size: ByteCount? = none,  // The summary adds these up.
+
+  // The summary adds these up. A folder's line stands for all of its files, and their known sizes.
+  count: Size = 1,
+  orphan_bytes: i128? = none,
 }
 
 fn Finding.at(kind: Kind, place: Place, name: Str, detail: Str) -> Finding {
@@ -56,8 +60,8 @@ pub proof fn Finding.has_five_fields(self) {
 spec fn field(text: Str) -> [u8] { printf.replace_control_chars(text).bytes }
 
 // All that the report says, in order. Only claims and tests call this, and `print` has to match it.
-pub fn findings(snapshots: Snapshots) -> List<Finding> {
-  claim have_the_orphans(result, snapshots)
+pub fn findings(snapshots: Snapshots, group_orphans: Bool) -> List<Finding> {
+  claim if not group_orphans { have_the_orphans(result, snapshots) }
   claim have_the_losses(result, snapshots)
   claim have_the_uninterpreted(result, snapshots.before)
   claim have_the_uninterpreted(result, snapshots.after)
@@ -65,7 +69,7 @@ pub fn findings(snapshots: Snapshots) -> List<Finding> {
   // The losses lead, in their proved order. The proof of `print` needs the rest of the order too.
   claim result
     == losses.worst_first(snapshots).map(lost)
-      + snapshots.orphans().map(place => orphan(place, snapshots))
+      + deletions.suggested(snapshots, group_orphans).map(each => orphan(each, snapshots))
       + snapshots.unmatched().map(place => unmatched(place, snapshots))
       + snapshots.before.uninterpreted.map(entry => set_aside(entry, "before"))
       + snapshots.after.uninterpreted.map(entry => set_aside(entry, "after"))
@@ -75,7 +79,7 @@ pub fn findings(snapshots: Snapshots) -> List<Finding> {
         .map(replica => in_transit(replica, "changing", snapshots))
 
   losses.worst_first(snapshots).map(lost)
-    + snapshots.orphans().map(place => orphan(place, snapshots))
+    + deletions.suggested(snapshots, group_orphans).map(each => orphan(each, snapshots))
     + snapshots.unmatched().map(place => unmatched(place, snapshots))
     + snapshots.before.uninterpreted.map(entry => set_aside(entry, "before"))
     + snapshots.after.uninterpreted.map(entry => set_aside(entry, "after"))
@@ -137,14 +141,18 @@ spec fn Finding.is_about(self, kind: Kind, place: Place) -> Bool {
 pub spec fn lines_of(all: [Finding]) -> [u8] { all.flat_map(finding => finding.line().bytes) }
 
 // Each finding is worded as it's printed, since there may be millions.
-pub fn print(snapshots: Snapshots) -> Tally {
-  claim if succeeds { result.findings == findings(snapshots) }
+pub fn print(snapshots: Snapshots, group_orphans: Bool) -> Tally {
+  claim if succeeds { result.findings == findings(snapshots, group_orphans) }
   claim if succeeds { io.printed() == lines_of(result.findings) }
 
   var tally = Tally.new()
   print_each(losses.worst_first(snapshots), lost, edit tally)
   prove io.printed() == lines_of(tally.findings)
-  print_each(snapshots.orphans(), place => orphan(place, snapshots), edit tally)
+  print_each(
+    deletions.suggested(snapshots, group_orphans),
+    each => orphan(each, snapshots),
+    edit tally,
+  )
   prove io.printed() == lines_of(tally.findings)
   print_each(snapshots.unmatched(), place => unmatched(place, snapshots), edit tally)
   prove io.printed() == lines_of(tally.findings)
@@ -208,12 +216,38 @@ fn what_is_wrong(stored: Contents, expected: Contents) -> Text {
   notes
 }
 
-fn orphan(place: Place, snapshots: Snapshots) -> Finding {
+fn orphan(deletion: Deletion, snapshots: Snapshots) -> Finding {
+  match deletion {
+    :file(place) => orphan_file(place, snapshots)
+    :folder(place, files) => orphan_folder(place, files, snapshots)
+  }
+}
+
+fn orphan_file(place: Place, snapshots: Snapshots) -> Finding {
   claim result.is_about(:orphan, place)
 
-  orphan_size = snapshots.storage.files.get(place)?.size
-  note = if orphan_size is some(size) { "; size {size}" } else { "" }
-  Finding { ..Finding.at(:orphan, place, "-", "deletion suggested{note}"), orphan_size }
+  orphan_bytes = listed_size(place, snapshots)
+  note = if orphan_bytes is some(size) { "; size {size}" } else { "" }
+  Finding { ..Finding.at(:orphan, place, "-", "deletion suggested{note}"), orphan_bytes }
+}
+
+fn orphan_folder(place: Place, files: [Place], snapshots: Snapshots) -> Finding {
+  sizes = files.filter_map(file => listed_size(file, snapshots))
+  total = sizes.sum()
+  note = if sizes.size == files.size { "; size {total}" } else { "" }
+  Finding {
+    kind: :orphan,
+    site: place.site,
+    subject: "{place.path}/",
+    name: "-",
+    detail: "deletion suggested; whole folder, {files.size} files{note}",
+    count: files.size,
+    orphan_bytes: if sizes.is_empty() { none } else { total },
+  }
+}
+
+fn listed_size(place: Place, snapshots: Snapshots) -> i128? {
+  i128(try snapshots.storage.files.get(place)?.size)
 }
 
 fn unmatched(place: Place, snapshots: Snapshots) -> Finding {
@@ -278,8 +312,8 @@ pub type Tally {
 fn Tally.new() -> Tally { Tally {} }
 
 fn Tally.add(edit self, finding: Finding) {
-  @counts.increment((finding.site, finding.kind))
-  if finding.orphan_size is some(size) { @orphan_bytes.get_or_insert(finding.site, 0) += size }
+  @counts.get_or_insert((finding.site, finding.kind), 0) += finding.count
+  if finding.orphan_bytes is some(size) { @orphan_bytes.get_or_insert(finding.site, 0) += size }
   @findings = proof_only(@findings + [finding])
 }
 

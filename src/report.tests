@@ -12,13 +12,13 @@ fn snapshots_of(before: [Text], files: [Text], after: [Text]) -> Snapshots {
 
 fn tally_of(snapshots: Snapshots) -> Tally {
   var tally = Tally.new()
-  for finding in findings(snapshots) { tally.add(finding) }
+  for finding in findings(snapshots, false) { tally.add(finding) }
   tally
 }
 
 fn detail_of_loss(other_rows: [Text], files: [Text]) -> Text {
   rows = ["a RAL gsiftp://ral.example/a"] + other_rows
-  findings(snapshots_of(rows, files, rows))[0].detail
+  findings(snapshots_of(rows, files, rows), false)[0].detail
 }
 
 test "a loss says what's left, and says that nothing is only when that's known" {
@@ -33,7 +33,7 @@ test "a loss says what's left, and says that nothing is only when that's known" 
 }
 
 test "a catalog can't put control characters in the report" {
-  all = findings(snapshots_of(["a\x1b CERN root://eos.example//eos/a?\r"], [], []))
+  all = findings(snapshots_of(["a\x1b CERN root://eos.example//eos/a?\r"], [], []), false)
   expect all[0].line()
     == "uninterpreted\tCERN\troot://eos.example//eos/a?\u{fffd}\ta\u{fffd}\t"
       + "before, line 1: it isn't a plain protocol://host:port/path?query\n"
@@ -45,7 +45,7 @@ test "transfers alone need no attention" {
     ["RAL /ceph/b"],
     ["b RAL gsiftp://ral.example/b"],
   )
-  expect findings(snapshots).map(finding => finding.line()) == [
+  expect findings(snapshots, false).map(finding => finding.line()) == [
     "in-transit\tRAL\t/ceph/b\tb\tarriving, in the listing\n",
     "in-transit\tRAL\t/ceph/a\ta\tleaving, not in the listing\n",
   ]
@@ -72,6 +72,12 @@ test "each site's orphan bytes are exact, from zero to more than 64 bits hold" {
   huge = List.filled_by(20_000, i => "RAL /ceph/{i} 999999999999999 -")
   expect summary_notes([], huge + ["CERN /eos/a 0 -"])
     == ["known orphan bytes: 0", "known orphan bytes: 19999999999999980000"]
+}
+
+test "a folder's count and size have no commas, and are exact past 64 bits" {
+  huge = List.filled_by(20_000, i => "RAL /ceph/d/{i} 999999999999999 -")
+  expect findings(snapshots_of([], huge, []), true).map(finding => finding.detail)
+    == ["deletion suggested; whole folder, 20000 files; size 19999999999999980000"]
 }
 
 test "files that are kept, or whose size is unknown, add no orphan bytes" {
@@ -151,6 +157,6 @@ test "a stored file is an orphan only if nothing at or above it is cataloged" (
     )
   }
 
-  strays = findings(snapshots).filter(finding => finding.kind is :orphan | :unmatched)
+  strays = findings(snapshots, false).filter(finding => finding.kind is :orphan | :unmatched)
   expect strays.map(finding => finding.line()) == expected.keys().sorted()
 }
