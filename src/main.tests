@@ -792,7 +792,7 @@ test "a file that arrived after the listing isn't deleted with its folder" with 
   })
 }
 
-fn run_in(world: World) -> CommandResult {
+fn run_in(world: World, is_grouped: Bool = false) -> CommandResult {
   write_file("rules", world.rules())
   write_file("before", world.catalog(:before))
   write_file("after", world.catalog(:after))
@@ -800,7 +800,8 @@ fn run_in(world: World) -> CommandResult {
   write_file("ral", world.listing("RAL"))
   write_file("ppd", world.listing("PPD"))
   allowed = world.empty_sites().map(site => " --allow-empty {site}").join("")
-  run_command("{arguments} --listing RAL=ral --listing PPD=ppd{allowed}")
+  option = if is_grouped { " --group-orphans" } else { "" }
+  run_command("{arguments} --listing RAL=ral --listing PPD=ppd{allowed}{option}")
 }
 
 // The model doesn't say why an address is uninterpreted.
@@ -810,10 +811,10 @@ fn without_reason(line: Str) -> Text {
   "{start}\t{detail.cut(':').0}"
 }
 
-fn expect_the_models_report(world: World) {
-  run = run_in(world)
+fn expect_the_models_report(world: World, is_grouped: Bool = false) {
+  run = run_in(world, is_grouped)
   lines = run.stdout.lines()
-  expect lines.map(without_reason).join("\n") == world.findings().join("\n")
+  expect lines.map(without_reason).join("\n") == world.findings(is_grouped).join("\n")
   expect run.stderr == world.summary()
   expect run.exit_code == if lines.all(line => line.starts_with("in-transit\t")) { 0 } else { 1 }
 }
@@ -826,6 +827,11 @@ test "the report matches the model" (generated: World) with scenarios {
     generated.with_one_entry(),
   )
   with_tool(() => expect_the_models_report(world))
+}
+
+test "the grouped report matches the model" (generated: World) with scenarios {
+  world = each(generated, generated.with_more_damage(), generated.with_one_entry())
+  with_tool(() => expect_the_models_report(world, is_grouped: true))
 }
 
 test "each way that a copy's values can agree or differ matches the model" with scenarios {

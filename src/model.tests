@@ -458,10 +458,41 @@ fn World.uninterpreted(self, timing: Timing) -> List<Text> {
   found
 }
 
+fn World.is_in(self, file: File, site: Str, folder: Str) -> Bool {
+  file.site() == site and @path(file).starts_with(folder)
+}
+
+// The folder's path ends with a slash.
+fn World.can_group(self, site: Str, folder: Str, orphans: [File]) -> Bool {
+  listed = @files().filter(file => @is_seen(file) and @is_in(file, site, folder))
+  lines = (@lines(:before) + @lines(:after)).filter(line => line.is_understood())
+  listed.size >= 2
+    and listed.all(file => orphans.has(file))
+    and not lines.any(line => @is_in(line.file, site, folder))
+    and not Rule.all.any(rule => rule.site.label == site and "{rule.folder}/".starts_with(folder))
+}
+
+fn World.orphan_line(self, file: File, orphans: [File], is_grouped: Bool) -> Text {
+  (site, path) = (file.site(), @path(file))
+  for at, byte in path.bytes {
+    if is_grouped and byte == '/' and @can_group(site, path[..at + 1], orphans) {
+      folder = path[..at + 1]
+      below = orphans.filter(each => @is_in(each, site, folder))
+      sizes = below.filter_map(each => @listed_values(each).size.size.to_int())
+      note = if sizes.size == below.size { "; size {sizes.sum()}" } else { "" }
+      return "orphan\t{site}\t{folder}\t-\tdeletion suggested; whole folder, {below.size} files{note}"
+    }
+  }
+
+  value = @listed_values(file).size
+  note = if value == :unknown { "" } else { "; size {value.size}" }
+  "orphan\t{site}\t{path}\t-\tdeletion suggested{note}"
+}
+
 // Returns the report's lines, without the reasons why addresses are uninterpreted.
-pub fn World.findings(self) -> List<Text> {
+pub fn World.findings(self, is_grouped: Bool = false) -> List<Text> {
   lines = @lines(:before) + @lines(:after)
-  var orphans = List<Text>()
+  var orphans = List<File>()
   var unmatched = List<Text>()
   var arriving = List<Text>()
   var leaving = List<Text>()
@@ -474,9 +505,7 @@ pub fn World.findings(self) -> List<Text> {
       } else if lines.any(line => @is_below(file, line.file) and line.is_understood()) {
         unmatched.push("unmatched\t{place}\t-\tkeep: a catalog lists a folder above it")
       } else {
-        value = @listed_values(file).size
-        note = if value == :unknown { "" } else { "; size {value.size}" }
-        orphans.push("orphan\t{place}\t-\tdeletion suggested{note}")
+        orphans.push(file)
       }
     }
 
@@ -493,7 +522,8 @@ pub fn World.findings(self) -> List<Text> {
   }
 
   uninterpreted = @uninterpreted(:before) + @uninterpreted(:after)
-  @losses() + orphans + unmatched + uninterpreted + arriving + leaving + changing
+  deletions = Set.of(orphans.map(file => @orphan_line(file, orphans, is_grouped))).keys()
+  @losses() + deletions + unmatched + uninterpreted + arriving + leaving + changing
 }
 
 pub fn World.summary(self) -> Text {

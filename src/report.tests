@@ -1,4 +1,4 @@
-import ./grid { catalog_of, rule_folders, storage_of }
+import ./grid { catalog_of, place, rule_folders, storage_of }
 
 fn snapshots_of(before: [Text], files: [Text], after: [Text]) -> Snapshots {
   storage = storage_of(["RAL", "CERN"], files)
@@ -128,6 +128,8 @@ fn Node.is_at_or_above(self, other: Node) -> Bool {
     and other.below.first_items(@below.size) == @below
 }
 
+fn Node.is_above(self, other: Node) -> Bool { @is_at_or_above(other) and self != other }
+
 test "a stored file is an orphan only if nothing at or above it is cataloged" (
   before: List<Node>,
   after: List<Node>,
@@ -159,4 +161,52 @@ test "a stored file is an orphan only if nothing at or above it is cataloged" (
 
   strays = findings(snapshots, false).filter(finding => finding.kind is :orphan | :unmatched)
   expect strays.map(finding => finding.line()) == expected.keys().sorted()
+}
+
+// The model's grids have few folders, so this tries whole trees.
+test "a tree's orphans are each counted once, under the highest folder that can go" (
+  before: List<Node>,
+  after: List<Node>,
+  others: List<Node>,
+  ruled: List<Node>,
+  tails: List<List<Name>>,
+) {
+  // Most folders are needed unless there are few rows and rules.
+  limit = each(0, 1, 100)
+  (earlier, later) = (before.first_items(limit), after.first_items(limit))
+  roots = ruled.first_items(limit)
+  leaves = (others + earlier).flat_map(node => tails.first_items(4)
+    .map(tail => Node { ..node, below: node.below + tail }))
+  stored = leaves.filter(node => not leaves.any(other => node.is_above(other)))
+  var snapshots = snapshots_of(
+    earlier.map(node => node.row()),
+    stored.map(node => "{node.site()} {node.stored_path()} {node.below.size} -"),
+    later.map(node => node.row()),
+  )
+  snapshots.rule_folders.extend(roots.map(node => place("{node.site()} {node.stored_path()}")))
+
+  cataloged = earlier + later
+  files = Set.of(stored).keys().sorted_by(node => (node.is_at_ral, node.stored_path()))
+  orphans = files.filter(node => not cataloged.any(listed => listed.is_at_or_above(node)))
+  var expected = Set<Text>()
+  for orphan in orphans {
+    var subject = orphan.stored_path(), detail = "size {orphan.below.size}"
+    for depth in reverse 0..orphan.below.size {
+      folder = Node { ..orphan, below: copy orphan.below[..depth] }
+      below = files.filter(node => folder.is_above(node))
+      if below.size >= 2
+          and below.all(node => orphans.has(node))
+          and not cataloged.any(node => folder.is_above(node))
+          and not roots.any(node => folder.is_at_or_above(node)) {
+        subject = "{folder.stored_path()}/"
+        detail = "whole folder, {below.size} files; size {below.sum(node => node.below.size)}"
+      }
+    }
+
+    expected.add("orphan\t{orphan.site()}\t{subject}\t-\tdeletion suggested; {detail}\n")
+  }
+
+  found = findings(snapshots, true).filter(finding => finding.kind == :orphan)
+  expect found.map(finding => finding.line()) == expected.keys()
+  expect found.sum(finding => finding.count) == orphans.size
 }
