@@ -1,65 +1,333 @@
 // Decides whether each orphan's deletion is suggested by itself, or with its whole folder.
+import ./catalogs { Catalog }
 import ./paths { Place }
 import ./snapshots { Snapshots }
 
 // A folder comes with all the stored files below it.
 pub type Deletion = file(Place) | folder(Place, files: List<Place>)
 
-// Returns the orphans in order. A folder stands where the first of its files would.
-pub fn suggested(snapshots: Snapshots, group_orphans: Bool) -> List<Deletion> {
-  if group_orphans { grouped(snapshots) } else { snapshots.orphans().map(place => :file(place)) }
+pub spec fn Deletion.files(self) -> [Place] {
+  match self {
+    :file(place) => [place]
+    :folder(_, files) => files
+  }
 }
 
-fn grouped(snapshots: Snapshots) -> List<Deletion> {
+// Carrying out this deletion would remove a file at that place, whether or not one was listed.
+pub spec fn Deletion.removes(self, other: Place) -> Bool {
+  match self {
+    :file(place) => other == place
+    :folder(place, _) => other.is_below(place)
+  }
+}
+
+pub fn suggested(snapshots: Snapshots, group_orphans: Bool) -> List<Deletion> {
+  // Each orphan is there exactly once, and a folder stands where the first of its files would.
+  claim files_of(result) == snapshots.orphans()
+  claim every place: Place {
+    files_of(result).count_of(place) == if snapshots.is_orphan(place) { 1 } else { 0 }
+  }
+
+  claim every each in result {
+    if group_orphans { is_highest(each, snapshots) } else { each is :file(_) }
+  }
+
+  claim every each in result { is_harmless(each, snapshots) }
+
   orphans = snapshots.orphans()
+  proof paths.each_is_there_once(orphans)
+  prove every place in orphans { not is_cataloged(place, snapshots) } by {
+    orphan_is_not_cataloged(place, snapshots)
+  }
+
+  if not group_orphans { return orphans.map(place => :file(place)) }
+
   needed = needed_folders(snapshots)
-  var deletions = List<Deletion>(), start = 0
-  while start < orphans.size {
-    // The orphans are sorted, so those below one folder are neighbors.
-    top = highest_unneeded(orphans[start], needed)
-    var end = start + 1
-    while end < orphans.size and orphans[end].is_inside(top) { end += 1 }
-
-    deletions.push(
-      if end - start >= 2 { :folder(top, copy orphans[start..end]) } else { :file(orphans[start]) }
-    )
-
-    start = end
+  deletions = grouped(orphans, needed)
+  prove every each in deletions {
+    is_highest(each, snapshots) and is_harmless(each, snapshots)
+  } by {
+    run_is_right(each, orphans, needed, snapshots)
   }
 
   deletions
 }
 
+pub spec fn files_of(all: [Deletion]) -> [Place] { all.flat_map(each => each.files()) }
+
+// Nothing that's cataloged goes, even if it arrived after the listing, and nor does a stored file
+// that the line doesn't count.
+pub spec fn is_harmless(deletion: Deletion, snapshots: Snapshots) -> Bool {
+  every place: Place {
+    deletion.files().has(place) == (snapshots.storage.files.has(place) and deletion.removes(place))
+      and if deletion.removes(place) {
+        not is_cataloged(place, snapshots) and not snapshots.has_cataloged_above(place)
+      }
+  }
+}
+
+// A folder is one that can be grouped, and nothing is inside such a folder.
+spec fn is_highest(deletion: Deletion, snapshots: Snapshots) -> Bool {
+  match deletion {
+    :file(place) => has_no_group_above(place, snapshots)
+    :folder(place, _) => can_group(place, snapshots) and has_no_group_above(place, snapshots)
+  }
+}
+
+spec fn has_no_group_above(place: Place, snapshots: Snapshots) -> Bool {
+  every folder: Place {
+    if place.is_below(folder) { not can_group(folder, snapshots) }
+  }
+}
+
+spec fn can_group(folder: Place, snapshots: Snapshots) -> Bool {
+  files = snapshots.storage.files
+  (any one, _ in files {
+    one.is_below(folder) and any other, _ in files { other != one and other.is_below(folder) }
+  })
+    and (every file, _ in files { not file.is_below(folder) or snapshots.is_orphan(file) })
+    and not is_needed(folder, snapshots)
+}
+
+spec fn is_needed(folder: Place, snapshots: Snapshots) -> Bool {
+  snapshots.rule_folders.has(folder)
+    or (any named in snapshots.rule_folders { named.is_below(folder) })
+    or (any place, _ in snapshots.before.names { place.is_below(folder) })
+    or (any place, _ in snapshots.after.names { place.is_below(folder) })
+}
+
+spec fn is_cataloged(place: Place, snapshots: Snapshots) -> Bool {
+  snapshots.before.names.has(place) or snapshots.after.names.has(place)
+}
+
+// The orphans are sorted, so those below one folder are neighbors.
+fn grouped(orphans: [Place], needed: Set<Place>) -> List<Deletion> {
+  proved require paths.are_ascending(orphans), is_closed(needed)
+  claim files_of(result) == orphans
+  claim every each in result { is_run(each, orphans, needed) }
+
+  var deletions = List<Deletion>(), start = 0
+  while start < orphans.size {
+    invariant 0 <= start <= orphans.size and is_boundary(start, orphans, needed)
+    invariant files_of(deletions) == orphans[..start]
+    invariant every each in deletions { is_run(each, orphans, needed) }
+
+    deletion = deletion_at(start, orphans, needed)
+    start += if deletion is :folder(_, files) { files.size } else { 1 }
+    deletions.push(deletion)
+  }
+
+  deletions
+}
+
+fn deletion_at(start: Size, orphans: [Place], needed: Set<Place>) -> Deletion {
+  proved require start < orphans.size, is_boundary(start, orphans, needed)
+  proved require paths.are_ascending(orphans), is_closed(needed)
+  claim start + result.files().size <= orphans.size
+  claim result.files() == orphans[start..start + result.files().size]
+  claim is_boundary(start + result.files().size, orphans, needed)
+  claim is_run(result, orphans, needed)
+
+  first = orphans[start]
+  top = highest_unneeded(first, needed) else return :file(first)
+  var end = start + 1
+  while end < orphans.size and orphans[end].is_inside(top) {
+    invariant start < end <= orphans.size
+    invariant every i in start..end { orphans[i].is_below(top) }
+
+    end += 1
+  }
+
+  prove every i in 0..start { not orphans[i].is_below(top) } by {
+    paths.between_is_below(orphans[i], orphans[start - 1], first, top)
+  }
+
+  prove every i in end..orphans.size { not orphans[i].is_below(top) } by {
+    paths.between_is_below(first, orphans[end], orphans[i], top)
+  }
+
+  prove every i in start..end {
+    every folder: Place {
+      if orphans[i].is_below(folder) and not needed.has(folder) {
+        folder == top or folder.is_below(top)
+      }
+    }
+  }
+
+  prove is_boundary(end, orphans, needed)
+  if end - start >= 2 { :folder(top, copy orphans[start..end]) } else { :file(first) }
+}
+
+// Only a needed folder has the orphans on both sides of this index.
+spec fn is_boundary(at: Int, orphans: [Place], needed: Set<Place>) -> Bool {
+  if 0 < at < orphans.size {
+    every folder: Place {
+      if orphans[at - 1].is_below(folder) and orphans[at].is_below(folder) { needed.has(folder) }
+    }
+  }
+}
+
+// It has all the orphans that share an unneeded folder with any of its own.
+spec fn is_run(deletion: Deletion, orphans: [Place], needed: Set<Place>) -> Bool {
+  match deletion {
+    :file(place) => orphans.has(place) and every folder: Place {
+      if place.is_below(folder) and not needed.has(folder) {
+        every other in orphans { other == place or not other.is_below(folder) }
+      }
+    }
+    :folder(top, files) => files.size >= 2
+      and files[0] != files[1]
+      and is_top(top, needed)
+      and every place: Place {
+        files.has(place) == (orphans.has(place) and place.is_below(top))
+      }
+  }
+}
+
+proof fn run_is_right(
+  deletion: Deletion,
+  orphans: [Place],
+  needed: Set<Place>,
+  snapshots: Snapshots,
+) {
+  require is_run(deletion, orphans, needed)
+  require every place: Place { orphans.has(place) == snapshots.is_orphan(place) }
+  require every folder: Place { needed.has(folder) == is_needed(folder, snapshots) }
+  claim is_highest(deletion, snapshots)
+  claim is_harmless(deletion, snapshots)
+
+  if deletion is :file(place) { orphan_is_not_cataloged(place, snapshots) }
+  if deletion is :folder(top, files) {
+    prove files.has(files[0]) and files.has(files[1])
+    prove every place: Place {
+      if place.is_below(top) {
+        not is_cataloged(place, snapshots)
+          and not snapshots.has_cataloged_above(place)
+          and snapshots.storage.files.has(place) == snapshots.is_orphan(place)
+      }
+    } by {
+      can_go(top, files[0], place, snapshots)
+    }
+
+    prove can_group(top, snapshots)
+  }
+}
+
+proof fn orphan_is_not_cataloged(place: Place, snapshots: Snapshots) {
+  require snapshots.is_orphan(place)
+  claim not is_cataloged(place, snapshots)
+
+  prove not snapshots.before.has_file_at(place) and not snapshots.after.has_file_at(place)
+}
+
+// If an unneeded folder has one orphan, then nothing in it has to be kept.
+proof fn can_go(folder: Place, orphan: Place, place: Place, snapshots: Snapshots) {
+  require not is_needed(folder, snapshots), snapshots.is_orphan(orphan)
+  require orphan.is_below(folder), place.is_below(folder)
+  claim not is_cataloged(place, snapshots)
+  claim not snapshots.has_cataloged_above(place)
+  claim snapshots.storage.files.has(place) == snapshots.is_orphan(place)
+
+  prove every other: Place {
+    if place.is_below(other) { other.is_below(folder) or orphan.is_below(other) }
+  }
+}
+
 // Returns the folders that the rules name, and all those above them or above a cataloged path. That
 // path needn't be in a listing, since its file may have arrived later.
 fn needed_folders(snapshots: Snapshots) -> Set<Place> {
+  claim every folder: Place { result.has(folder) == is_needed(folder, snapshots) }
+  claim is_closed(result)
+
   var needed = Set<Place>()
   for folder in snapshots.rule_folders {
+    invariant is_closed(needed)
+    invariant every other: Place {
+      needed.has(other) == any done in snapshots.rule_folders {
+        not _rest.has(done) and (done == other or done.is_below(other))
+      }
+    }
+
     add_folders_above(folder, edit needed)
     needed.add(folder)
   }
 
-  for place, _ in snapshots.before.names { add_folders_above(place, edit needed) }
-  for place, _ in snapshots.after.names { add_folders_above(place, edit needed) }
+  add_cataloged(snapshots.before, edit needed)
+  add_cataloged(snapshots.after, edit needed)
   needed
+}
+
+fn add_cataloged(catalog: Catalog, edit folders: Set<Place>) {
+  proved require is_closed(folders)
+  claim is_closed(folders)
+  claim every folder: Place {
+    folders.has(folder)
+      == ((old folders).has(folder) or any place, _ in catalog.names { place.is_below(folder) })
+  }
+
+  for place, _ in catalog.names {
+    invariant is_closed(folders)
+    invariant every folder: Place {
+      folders.has(folder)
+        == ((old folders).has(folder)
+          or any done, _ in catalog.names { not _rest.has(done) and done.is_below(folder) })
+    }
+
+    add_folders_above(place, edit folders)
+  }
 }
 
 // It stops at a folder that's there already, so places that share one don't each walk to the top.
 fn add_folders_above(place: Place, edit folders: Set<Place>) {
+  proved require is_closed(folders)
+  claim every other: Place {
+    folders.has(other) == ((old folders).has(other) or place.is_below(other))
+  }
+
+  claim is_closed(folders)
+
   var folder = copy place
   while folder.path.parent() is some(parent) {
+    invariant folder == place or place.is_below(folder)
+    invariant every other: Place {
+      folders.has(other)
+        == ((old folders).has(other) or (place.is_below(other) and not folder.is_below(other)))
+    }
+
     folder.path = parent
     if not folders.add(folder) { break }
   }
 }
 
-// Returns the orphan itself if its own folder is needed.
-fn highest_unneeded(orphan: Place, needed: Set<Place>) -> Place {
+spec fn is_closed(folders: Set<Place>) -> Bool {
+  every folder in folders { has_all_above(folders, folder) }
+}
+
+spec fn has_all_above(folders: Set<Place>, place: Place) -> Bool {
+  every folder: Place {
+    if place.is_below(folder) { folders.has(folder) }
+  }
+}
+
+spec fn is_top(folder: Place, needed: Set<Place>) -> Bool {
+  not needed.has(folder) and has_all_above(needed, folder)
+}
+
+// Returns none if the orphan's own folder is needed.
+fn highest_unneeded(orphan: Place, needed: Set<Place>) -> Place? {
+  proved require is_closed(needed)
+  claim match result {
+    some(top) => orphan.is_below(top) and is_top(top, needed)
+    none => has_all_above(needed, orphan)
+  }
+
   var top = copy orphan
   while top.path.parent() is some(parent) {
+    invariant top == orphan or (orphan.is_below(top) and not needed.has(top))
+
     if needed.has(Place { site: top.site, path: parent }) { break }
     top.path = parent
   }
 
-  top
+  if top == orphan { none } else { top }
 }

@@ -43,6 +43,13 @@ fn read_snapshots(options: Options) -> Snapshots {
     }
   }
 
+  // The folders that are never grouped are those of the rules that were read.
+  claim if succeeds {
+    any inputs.read_sites(file) returned sites {
+      identical(file, options.rules) and identical(sites.folders(), result.rule_folders)
+    }
+  }
+
   // Unless it's allowed, a site that's being checked is never missing from a catalog.
   claim if succeeds {
     every site in result.storage.listed_sites {
@@ -112,6 +119,11 @@ fn main() -> u8 {
   // The output is the report on the files that were read, and bad input gives none of it.
   claim before report.print(given, _) {
     last read_snapshots returned found and identical(found, given)
+  }
+
+  // Orphans are grouped just when that's asked for.
+  claim before report.print(_, group_orphans) {
+    any cli.read<Options>(_, _, _, _, _) returned options { options.group_orphans == group_orphans }
   }
 
   claim every report.print(_, _) returned tally {

@@ -19,6 +19,58 @@ pub fn Place.is_inside(self, folder: Place) -> Bool {
   @site == folder.site and @path.is_inside(folder.path)
 }
 
+pub spec fn are_ascending(places: [Place]) -> Bool {
+  every j in 0..places.size {
+    every i in 0..j { places[i] < places[j] }
+  }
+}
+
+pub proof fn each_is_there_once(places: [Place]) {
+  require are_ascending(places)
+  claim every place: Place {
+    places.count_of(place) == if places.has(place) { 1 } else { 0 }
+  }
+
+  if places.last() is some(last) {
+    earlier = places[..places.size - 1]
+    each_is_there_once(earlier)
+    prove places == earlier + [last] and not earlier.has(last)
+  }
+}
+
+// In sorted order, the places below one folder are neighbors.
+pub proof fn between_is_below(low: Place, middle: Place, high: Place, folder: Place) {
+  claim if low <= middle and middle <= high and low.is_below(folder) and high.is_below(folder) {
+    middle.is_below(folder)
+  }
+
+  between_has_prefix(
+    Text(low.path).bytes,
+    Text(middle.path).bytes,
+    Text(high.path).bytes,
+    Text(folder.path).bytes + ['/'],
+  )
+}
+
+proof fn between_has_prefix(low: [u8], middle: [u8], high: [u8], prefix: [u8]) {
+  claim if low <= middle
+      and middle <= high
+      and low.starts_with(prefix)
+      and high.starts_with(prefix) {
+    middle.starts_with(prefix)
+  }
+
+  if low.starts_with(prefix) and high.starts_with(prefix) {
+    shared = min(prefix.size, middle.size)
+    if middle[..shared] == prefix[..shared] {
+      less_past(middle, low, shared)
+    } else {
+      less_before(middle, low, shared)
+      less_before(high, middle, shared)
+    }
+  }
+}
+
 pub table Flaw   | message: Str {
   not_absolute   | "the path doesn't begin with a slash"
   dot_name       | "the path has a . or a .. in it"

@@ -62,6 +62,7 @@ spec fn field(text: Str) -> [u8] { printf.replace_control_chars(text).bytes }
 // All that the report says, in order. Only claims and tests call this, and `print` has to match it.
 pub fn findings(snapshots: Snapshots, group_orphans: Bool) -> List<Finding> {
   claim if not group_orphans { have_the_orphans(result, snapshots) }
+  claim have_the_deletions(result, deletions.suggested(snapshots, group_orphans))
   claim have_the_losses(result, snapshots)
   claim have_the_uninterpreted(result, snapshots.before)
   claim have_the_uninterpreted(result, snapshots.after)
@@ -103,6 +104,17 @@ spec fn have_the_orphans(all: [Finding], snapshots: Snapshots) -> Bool {
     }
 }
 
+spec fn have_the_deletions(all: [Finding], suggested: [Deletion]) -> Bool {
+  (every deletion in suggested {
+    any each in all { each.suggests(deletion) }
+  })
+    and every each in all {
+      if each.kind == :orphan {
+        any deletion in suggested { each.suggests(deletion) }
+      }
+    }
+}
+
 // They have each lost or damaged copy and no other, and give up on a file just when it's gone.
 spec fn have_the_losses(all: [Finding], snapshots: Snapshots) -> Bool {
   (every replica: Replica {
@@ -132,6 +144,14 @@ spec fn Finding.is_loss_of(self, replica: Replica, snapshots: Snapshots) -> Bool
   @name == replica.name
     and ((snapshots.is_lost(replica) and @is_about(:lost, replica.place))
       or (snapshots.has_verdict(replica, :damaged) and @is_about(:damaged, replica.place)))
+}
+
+spec fn Finding.suggests(self, deletion: Deletion) -> Bool {
+  @count == deletion.files().size and match deletion {
+    :file(place) => @is_about(:orphan, place)
+    :folder(place, _) =>
+      @kind == :orphan and @site == place.site and @subject.bytes == Text(place.path).bytes + ['/']
+  }
 }
 
 spec fn Finding.is_about(self, kind: Kind, place: Place) -> Bool {
@@ -217,6 +237,8 @@ fn what_is_wrong(stored: Contents, expected: Contents) -> Text {
 }
 
 fn orphan(deletion: Deletion, snapshots: Snapshots) -> Finding {
+  claim result.suggests(deletion)
+
   match deletion {
     :file(place) => orphan_file(place, snapshots)
     :folder(place, files) => orphan_folder(place, files, snapshots)

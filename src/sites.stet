@@ -214,9 +214,19 @@ pub fn Sites.can_address(self, name: Str, path: StoragePath) -> Bool {
 
 // Returns every folder that a site's rules lead to.
 pub fn Sites.folders(self) -> Set<Place> {
+  claim every place: Place {
+    result.has(place) == any rule in @rules_of(place.site) { rule.folder == place.path }
+  }
+
   var folders = Set<Place>()
   for name, site in @by_name {
-    for rule in site.rules { folders.add(Place { site: name, path: rule.folder }) }
+    invariant every place: Place {
+      folders.has(place)
+        == (not _rest.has(place.site)
+          and any rule in @rules_of(place.site) { rule.folder == place.path })
+    }
+
+    folders.extend(site.rules.map(rule => Place { site: name, path: rule.folder }))
   }
 
   folders

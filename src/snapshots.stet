@@ -42,7 +42,7 @@ pub spec fn Snapshots.is_orphan(self, place: Place) -> Bool {
     and not @has_cataloged_above(place)
 }
 
-spec fn Snapshots.has_cataloged_above(self, place: Place) -> Bool {
+pub spec fn Snapshots.has_cataloged_above(self, place: Place) -> Bool {
   any folder: Place {
     (@before.names.has(folder) or @after.names.has(folder)) and place.is_below(folder)
   }
@@ -262,6 +262,7 @@ spec fn Snapshots.are_settled(self, known: Map<Place, Bool>) -> Bool {
 // Returns the files whose deletion is suggested.
 pub fn Snapshots.orphans(self) -> List<Place> {
   claim every place: Place { result.has(place) == @is_orphan(place) }
+  claim paths.are_ascending(result)
 
   // Deleting an orphan never takes a copy, or a part of one, from any file or dataset, even one
   // that's only just arrived.
