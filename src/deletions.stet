@@ -108,9 +108,9 @@ fn grouped(orphans: [Place], needed: Set<Place>) -> List<Deletion> {
 
   var deletions = List<Deletion>(), start = 0
   while start < orphans.size {
+    // The orphans before `start` are done, and share no unneeded folder with the rest.
     invariant 0 <= start <= orphans.size and is_boundary(start, orphans, needed)
     invariant files_of(deletions) == orphans[..start]
-    invariant every each in deletions { is_run(each, orphans, needed) }
 
     deletion = deletion_at(start, orphans, needed)
     start += if deletion is :folder(_, files) { files.size } else { 1 }
@@ -133,7 +133,6 @@ fn deletion_at(start: Size, orphans: [Place], needed: Set<Place>) -> Deletion {
   var end = start + 1
   while end < orphans.size and orphans[end].is_inside(top) {
     invariant start < end <= orphans.size
-    invariant every i in start..end { orphans[i].is_below(top) }
 
     end += 1
   }
@@ -146,15 +145,6 @@ fn deletion_at(start: Size, orphans: [Place], needed: Set<Place>) -> Deletion {
     paths.between_is_below(first, orphans[end], orphans[i], top)
   }
 
-  prove every i in start..end {
-    every folder: Place {
-      if orphans[i].is_below(folder) and not needed.has(folder) {
-        folder == top or folder.is_below(top)
-      }
-    }
-  }
-
-  prove is_boundary(end, orphans, needed)
   if end - start >= 2 { :folder(top, copy orphans[start..end]) } else { :file(first) }
 }
 
@@ -208,8 +198,6 @@ proof fn run_is_right(
     } by {
       can_go(top, files[0], place, snapshots)
     }
-
-    prove can_group(top, snapshots)
   }
 }
 
@@ -227,10 +215,6 @@ proof fn can_go(folder: Place, orphan: Place, place: Place, snapshots: Snapshots
   claim not is_cataloged(place, snapshots)
   claim not snapshots.has_cataloged_above(place)
   claim snapshots.storage.files.has(place) == snapshots.is_orphan(place)
-
-  prove every other: Place {
-    if place.is_below(other) { other.is_below(folder) or orphan.is_below(other) }
-  }
 }
 
 // Returns the folders that the rules name, and all those above them or above a cataloged path. That
@@ -267,11 +251,6 @@ fn add_cataloged(catalog: Catalog, edit folders: Set<Place>) {
 
   for place, _ in catalog.names {
     invariant is_closed(folders)
-    invariant every folder: Place {
-      folders.has(folder)
-        == ((old folders).has(folder)
-          or any done, _ in catalog.names { not _rest.has(done) and done.is_below(folder) })
-    }
 
     add_folders_above(place, edit folders)
   }

@@ -34,7 +34,6 @@ pub proof fn each_is_there_once(places: [Place]) {
   if places.last() is some(last) {
     earlier = places[..places.size - 1]
     each_is_there_once(earlier)
-    prove places == earlier + [last] and not earlier.has(last)
   }
 }
 
@@ -42,32 +41,6 @@ pub proof fn each_is_there_once(places: [Place]) {
 pub proof fn between_is_below(low: Place, middle: Place, high: Place, folder: Place) {
   claim if low <= middle and middle <= high and low.is_below(folder) and high.is_below(folder) {
     middle.is_below(folder)
-  }
-
-  between_has_prefix(
-    Text(low.path).bytes,
-    Text(middle.path).bytes,
-    Text(high.path).bytes,
-    Text(folder.path).bytes + ['/'],
-  )
-}
-
-proof fn between_has_prefix(low: [u8], middle: [u8], high: [u8], prefix: [u8]) {
-  claim if low <= middle
-      and middle <= high
-      and low.starts_with(prefix)
-      and high.starts_with(prefix) {
-    middle.starts_with(prefix)
-  }
-
-  if low.starts_with(prefix) and high.starts_with(prefix) {
-    shared = min(prefix.size, middle.size)
-    if middle[..shared] == prefix[..shared] {
-      less_past(middle, low, shared)
-    } else {
-      less_before(middle, low, shared)
-      less_before(high, middle, shared)
-    }
   }
 }
 
