@@ -26,7 +26,7 @@ awk -v count="${thousands}000" 'BEGIN {
 run() {
   code=0
   "$PROGRAM" --rules rules.json --before before --listing CERN=cern --listing DESY=desy \
-    --after after > out 2> summary || code=$?
+    --after after "$@" > out 2> summary || code=$?
   test "$code" = 1
 }
 
@@ -57,3 +57,13 @@ DESY: $thousands lost, $thousands damaged, 0 orphan, 0 unmatched, 0 uninterprete
 END
 
 test "$(head -n "$((2 * twice))" out | grep -c 'no surviving copy')" = "$((2 * twice))"
+
+# A dataset was left behind at CERN. It takes one line, and the other lines stay as they were.
+mv out ungrouped
+sed 's|^/eos/|/eos/old/|; s|\t.*|\t3\t-|' cern > left
+run --listing CERN=left --group-orphans
+left=$((999 * thousands))
+grep -qF " $((left + thousands)) orphan," summary
+grep -vF /eos/old/ out | diff ungrouped -
+test "$(grep -F /eos/old/ out | cut -f 3,5 | tr '\t' ' ')" \
+  = "/eos/old/ deletion suggested; whole folder, $left files; size $((3 * left))"

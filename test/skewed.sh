@@ -8,10 +8,10 @@ count=400000
 # Prints `count` lines of this form, with each line's number in place of a %d.
 rows() { awk -v count=$count -v form="$1" 'BEGIN { for (i = 0; i < count; i++) printf form, i }'; }
 
-# Takes the two catalogs, the listing, and the summary that they should give.
+# Takes the two catalogs, the listing, the summary that they should give, and perhaps an option.
 expect_summary() {
   timeout 60 "$PROGRAM" --rules rules.json --before "$1" --after "$2" --listing CERN="$3" \
-    --allow-empty CERN > out 2> summary || test $? = 1
+    --allow-empty CERN ${5-} > out 2> summary || test $? = 1
   echo "CERN: $4" | diff - summary
 }
 
@@ -47,3 +47,16 @@ printf 'set\tCERN\troot://eos.example//eos/set\n' | tee folder_again > folder
 rows '/eos/set/raw/%d/events\n' > dataset
 expect_summary folder folder_again dataset \
   "1 lost, 0 damaged, 0 orphan, $count unmatched, 0 uninterpreted, 0 in-transit"
+
+# One deep folder holds them all, and nothing is cataloged.
+touch empty
+rows "/eos/old$(printf '/d%.0s' $(seq 200))/%d\n" > deep
+expect_summary /dev/null empty deep \
+  "0 lost, 0 damaged, $count orphan, 0 unmatched, 0 uninterpreted, 0 in-transit" --group-orphans
+test "$(cut -f 3 out)" = /eos/old/
+
+# Each two have a folder of their own.
+rows '/eos/%d/a\n' | sed 'p; s|a$|b|' | head -n $count > pairs
+expect_summary /dev/null empty pairs \
+  "0 lost, 0 damaged, $count orphan, 0 unmatched, 0 uninterpreted, 0 in-transit" --group-orphans
+test "$(grep -c 'whole folder, 2 files$' out)" = $((count / 2))
