@@ -67,6 +67,13 @@ pub fn findings(snapshots: Snapshots, group_orphans: Bool) -> List<Finding> {
   claim have_the_uninterpreted(result, snapshots.before)
   claim have_the_uninterpreted(result, snapshots.after)
 
+  // Each deletion has just one line, and those lines follow the losses.
+  claim every at, each in result {
+    start = losses.worst_first(snapshots).size
+    (each.kind == :orphan)
+      == (start <= at < start + deletions.suggested(snapshots, group_orphans).size)
+  }
+
   // The losses lead, in their proved order. The proof of `print` needs the rest of the order too.
   claim result
     == losses.worst_first(snapshots).map(lost)
