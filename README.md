@@ -42,6 +42,17 @@ The exit code is 0 if nothing but transfers was found, 1 for any other finding, 
 
 An upload that begins before the listing and isn't registered until after the second catalog looks like an orphan. So leave more time on each side of the listing than your slowest transfer takes.
 
+## Grouping orphans
+A dataset that was left behind can give thousands of orphans. With `--group-orphans`, its folder takes one line, which stands where the first of its files would have:
+
+    orphan	CERN	/eos/old/	-	deletion suggested; whole folder, 3 files; size 4096
+
+A folder is grouped if its site's listing shows at least two files below it, at any depth, and all of them are orphans. Where such folders nest, only the highest is printed. Its path ends with a slash, and its size is left out unless every file's is known. These are never grouped:
+- A folder that the site's rules name, or one above that.
+- A folder with a path below it that either catalog lists, even if the listing doesn't show it. Deleting the folder could take a file that arrived after the listing.
+
+The other lines, the exit code and the summary are the same as without the option, so the summary still counts files.
+
 ## Inputs
 [example/](example) has one of each. They may be pipes, but check that each writer succeeded: a dump that stops between two lines can't be told from a whole one.
 
@@ -62,6 +73,7 @@ For each site with a `--listing`, both catalogs must have a row that names the s
 - An address must not lead to a link. The link would be called lost, and its target an orphan unless that's cataloged too.
 - A cataloged folder keeps only the files below its own storage path, and not those that a longer prefix maps elsewhere.
 - A copy is compared only with its own rows' values, and not with those of its file's other copies. If the later catalog gives a file the size 20 at CERN and `-` at DESY, then DESY's copy is called surviving even if it's listed with the size 10.
+- A grouped folder is judged only by the listing and the two catalogs. Deleting it whole also takes anything that they don't show, such as a link, a name that the listing left out, or a file that was registered after the second catalog.
 - One stored name with a control character or a final blank stops the whole report, and so does one that isn't UTF-8.
 
 This command, for GNU find, lists sizes too, and leaves out the paths with a control character or a final blank. Its `-regex` covers Unicode's control characters, line separators and direction marks. The files that it leaves out aren't checked.
@@ -100,7 +112,9 @@ The proofs start from the rules as they were loaded, the lines as they were read
 **Findings**
 - A copy is printed as `lost` exactly when both catalogs list it, and its site was listed without it.
 - A copy is printed as `damaged` exactly when the catalogs disagree on neither value, and its listing contradicts one that both give. It's never an orphan.
-- A stored file is printed as an `orphan` exactly when neither catalog lists it or a path above it at its site, and no uninterpreted address counts against its site. No orphan has a listed or cataloged file below it.
+- A stored file is an `orphan` exactly when neither catalog lists it or a path above it at its site, and no uninterpreted address counts against its site. No orphan has a listed or cataloged file below it.
+- Each orphan is reported exactly once. Without `--group-orphans` it has its own line, and with it, it may instead be among a folder's files.
+- With that option, the folders that are printed are exactly the highest of those that can be grouped, as described above. Each stands where its first file would, and its files are exactly the listed ones below it. Nothing that either catalog lists is at, above or below it.
 - A loss is a lost or a damaged copy. Its surviving copies are exactly the stored files that the later catalog gives its file, and that a listing shows with no size or checksum that contradicts that catalog. Each is counted once, and a damaged copy is neither surviving nor unchecked.
 - A loss says "no surviving copy" exactly when the later catalog has only lost or damaged copies for the file, and no uninterpreted address. It says "no copy seen" exactly when none survives otherwise.
 - Losses lead the report, in order of how many copies survive, so those with none come first.
@@ -117,11 +131,12 @@ Python's split of each address is checked on every call: if the parts don't spel
 - Finding a host under invalid or repeated escapes, and noticing an inner address that has lost a slash.
 - Each protocol's default port and family, and that a host's case doesn't matter.
 - That an address with a query or an escape is accepted when it should be. For any other, that's proved, unless its path has `://` or a folder named for a protocol and a colon, such as `root:` in any case.
-- That no finding is printed twice, and that a path is printed exactly.
-- The words of the report, including each kind's name, the copies that a loss names, the sizes and checksums that are printed, the `unmatched` and `in-transit` lines, and the summary with its counts and orphan bytes.
+- That no finding other than an orphan is printed twice, and that a path is printed exactly.
+- That `--group-orphans` changes neither the summary nor the exit code.
+- The words of the report, including each kind's name, the copies that a loss names, the sizes and checksums that are printed, a folder's printed count and size, the `unmatched` and `in-transit` lines, and the summary with its counts and orphan bytes.
 
-The tests compare the whole command with a simple model, on generated grids that have nested prefixes, two sites on one host, odd characters in names, misfiled or damaged addresses, and sizes and checksums. They also try each of a copy's six values as unknown or one of two numbers, in every combination. Nothing has been tried on a real catalog.
+The tests compare the whole command with a simple model, on generated grids that have nested prefixes, two sites on one host, odd characters in names, misfiled or damaged addresses, and sizes and checksums. They also try each of a copy's six values as unknown or one of two numbers, in every combination. Grouping is also compared with a plain version on generated trees of folders. Nothing has been tried on a real catalog.
 
 No check can tell whose an address is if its line names the wrong site and its host is missing or unknown. It then counts only against the site that's named.
 
-Everything is held in memory. Two catalogs of two million rows each took under a minute and 1.4 GB, or 2.4 GB with every file lost, and 2.7 GB with every file damaged. A logical file is expected to have few copies, since the work for each one that's lost or damaged grows with their number.
+Everything is held in memory. Two catalogs of two million rows each took under a minute and 1.4 GB, or 2.4 GB with every file lost, and 2.7 GB with every file damaged. Grouping orphans made little difference to the time or the memory. A logical file is expected to have few copies, since the work for each one that's lost or damaged grows with their number.
