@@ -249,11 +249,7 @@ fn add_cataloged(catalog: Catalog, edit folders: Set<Place>) {
       == ((old folders).has(folder) or any place, _ in catalog.names { place.is_below(folder) })
   }
 
-  for place, _ in catalog.names {
-    invariant is_closed(folders)
-
-    add_folders_above(place, edit folders)
-  }
+  for place, _ in catalog.names { add_folders_above(place, edit folders) }
 }
 
 // It stops at a folder that's there already, so places that share one don't each walk to the top.
