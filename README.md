@@ -95,12 +95,14 @@ The protocols are `root`, `roots`, `xroot`, `xroots`, `srm`, `gsiftp`, `http`, `
 | Any other `%`, a `%2F`, a parameter that isn't ignored, a second `?`, a `#`, a user name, `.` or `..`, a final slash, or an address inside the path, even an escaped one or `/root:/host/a` | Uninterpreted |
 
 ## What's proved
-The proofs start from the rules as they were loaded, the lines as they were read, and Python's split of each address. They end at the bytes on standard output, and cover runs that finish.
+The proofs cover runs that finish. They start from the options, the rules and the lines as they were read, and from Python's split of each address. So they miss a catalog that's never read: if `--before` or `--after` is repeated, only the last counts (see [REVIEWS.md](REVIEWS.md)). They end at which findings are printed, and most of each line's words are only tested.
+
+Below, a catalog "lists" a path if the rules map one of its addresses to that path, at that site. A file that's needed in another way, such as through a link or by another site, can still be suggested for deletion (see [Limits](#limits)).
 
 **Addresses**
 - An address is only accepted if each of its parameters is ignored by its site or is SRM's one `SFN`. Escapes are decoded once, and only for HTTP, WebDAV and GridFTP. A host's final dot, a default port and doubled slashes inside a path don't change the file.
-- An address that's accepted as a file's is mapped exactly when one of its site's rules covers it. The longest prefix is swapped for its folder, whatever the order of the rules, and the rest of the path is kept. No address can be mapped at two sites.
-- An uninterpreted address counts against the site that its line names, and each site whose host appears in it, as written or decoded once, even if it couldn't be split. A site whose host isn't found in it is only affected if the named site is unknown.
+- An accepted address with no final slash is mapped exactly when one of its site's rules covers it. The longest prefix is swapped for its folder, whatever the order of the rules, and the rest of the path is kept. No address can be mapped at two sites.
+- An uninterpreted address counts against the site that its line names, and each site whose host appears in it, as written or decoded once, even if it couldn't be split. If the rules know the named site, it counts against another only when that one's host is found in it.
 
 **Catalogs and listings**
 - Each row becomes a copy at the path that its address maps to, or is kept as uninterpreted if it maps to none. Adding rows to a catalog adds nothing else, and two addresses that map to one path are one copy.
@@ -113,14 +115,14 @@ The proofs start from the rules as they were loaded, the lines as they were read
 - A copy is printed as `lost` exactly when both catalogs list it, and its site was listed without it.
 - A copy is printed as `damaged` exactly when the catalogs disagree on neither value, and its listing contradicts one that both give. It's never an orphan.
 - A stored file is an `orphan` exactly when neither catalog lists it or a path above it at its site, and no uninterpreted address counts against its site. No orphan has a listed or cataloged file below it.
-- Each orphan is reported exactly once. Without `--group-orphans` it has its own line, and with it, it may instead be among a folder's files.
-- With that option, the folders that are printed are exactly the highest of those that can be grouped, as described above. Each stands where its first file would, and its files are exactly the listed ones below it. Nothing that either catalog lists is at, above or below it.
-- A loss is a lost or a damaged copy. Its surviving copies are exactly the stored files that the later catalog gives its file, and that a listing shows with no size or checksum that contradicts that catalog. Each is counted once, and a damaged copy is neither surviving nor unchecked.
-- A loss says "no surviving copy" exactly when the later catalog has only lost or damaged copies for the file, and no uninterpreted address. It says "no copy seen" exactly when none survives otherwise.
+- Each orphan is reported exactly once. It has its own line, unless `--group-orphans` puts it in a folder's.
+- With that option, a folder is printed exactly when it [can be grouped](#grouping-orphans) and no folder above it can. Its line stands where its first file's would, and replaces the lines of all the listed files below it. Neither catalog lists the folder, or a path above or below it.
+- A loss is a lost or a damaged copy. Another copy of its file survives exactly when the later catalog lists it, and a listing shows it with no size or checksum that contradicts that copy's own rows in that catalog. Each is counted once, and a damaged copy is neither surviving nor unchecked.
+- A loss says "no surviving copy" exactly when the later catalog has only lost or damaged copies for the file, and no uninterpreted address. Any other loss says "no copy seen" exactly when no copy survives.
 - Losses lead the report, in order of how many copies survive, so those with none come first.
 - Every uninterpreted address is printed. A copy at a listed site is in transit exactly when just one catalog lists it, or else it's in both and in the listing, isn't damaged, and two of the three disagree on a value.
 - Each finding is one line of five fields, whatever its name or address holds.
-- Once a report is written, the exit code is 0 exactly when it has only transfers, and otherwise 1. Input that's refused gives 2, and prints no findings.
+- Once a report is written, the exit code is 0 exactly when it has only transfers, and otherwise 1. An input file that's refused gives 2, and prints no findings.
 
 ## What's only tested or checked
 Python's split of each address is checked on every call: if the parts don't spell the address again, it's uninterpreted. That check is itself only tested, and so are these:
@@ -133,7 +135,7 @@ Python's split of each address is checked on every call: if the parts don't spel
 - That an address with a query or an escape is accepted when it should be. For any other, that's proved, unless its path has `://` or a folder named for a protocol and a colon, such as `root:` in any case.
 - That no finding other than an orphan is printed twice, and that a path is printed exactly.
 - That `--group-orphans` changes neither the summary nor the exit code.
-- The words of the report, including each kind's name, the copies that a loss names, the sizes and checksums that are printed, a folder's printed count and size, the `unmatched` and `in-transit` lines, and the summary with its counts and orphan bytes.
+- The words of the report, including each kind's name, the copies that a loss names and their printed number, the sizes and checksums that are printed, a folder's printed count and size, the `unmatched` and `in-transit` lines, and the summary with its counts and orphan bytes.
 
 The tests compare the whole command with a simple model, on generated grids that have nested prefixes, two sites on one host, odd characters in names, misfiled or damaged addresses, and sizes and checksums. They also try each of a copy's six values as unknown or one of two numbers, in every combination. Grouping is also compared with a plain version on generated trees of folders. Nothing has been tried on a real catalog.
 
