@@ -1,7 +1,7 @@
 # Notes
 
 ## Open questions
-- **Should `--group-orphans` group a folder that has a cataloged path below it, which the listing doesn't show?** The ticket looks only at the listing, so it would. It isn't grouped, because of rules 2 and 8. Say that `/eos/run/a` and `/eos/run/b` are orphans, and `/eos/run/new` arrived after the listing. Deleting the whole folder would take the new file. A lost or a leaving copy holds its folders back too, since it may be there by the time they're deleted.
+None.
 
 ## Rules that must always hold
 1. A file is called lost only if both catalogs list it and storage doesn't have it, and no such file is left out.
