@@ -60,6 +60,8 @@ The other lines, the exit code and the summary are the same as without the optio
 - **A listing** has the absolute path of every file in a site's folders, one to a line, as `find /eos -type f` prints them, with no empty lines between or after them. Give `--listing` for each site that you want checked.
 - **The rules** give each site some address prefixes, and the storage folder that each leads to. The longest prefix that matches is used. `ignored_parameters` names the query parameters that don't change which file is meant.
 
+A repeated `--rules`, `--before` or `--after` is refused. If a catalog comes in parts, join them, as with `cat`.
+
 A catalog's or a listing's lines may end with two more fields, each after a tab: the size in bytes, as 1 to 15 decimal digits, and the Adler-32 checksum, as 1 to 8 hexadecimal digits in either case. Write `-` for a value that's unknown, since an empty field is refused. Within one file, every line has the two fields or none does. With GNU find, this lists storage with sizes:
 
     find /eos -type f -printf '%p\t%s\t-\n'
@@ -95,7 +97,7 @@ The protocols are `root`, `roots`, `xroot`, `xroots`, `srm`, `gsiftp`, `http`, `
 | Any other `%`, a `%2F`, a parameter that isn't ignored, a second `?`, a `#`, a user name, `.` or `..`, a final slash, or an address inside the path, even an escaped one or `/root:/host/a` | Uninterpreted |
 
 ## What's proved
-The proofs cover runs that finish. They start from the options, the rules and the lines as they were read, and from Python's split of each address. So they miss a catalog that's never read: if `--before` or `--after` is repeated, only the last counts (see [REVIEWS.md](REVIEWS.md)). They end at which findings are printed, and most of each line's words are only tested.
+The proofs cover runs that finish. They start from the options, the rules and the lines as they were read, and from Python's split of each address. They end at which findings are printed, and most of each line's words are only tested.
 
 Below, a catalog "lists" a path if the rules map one of its addresses to that path, at that site. A file that's needed in another way, such as through a link or by another site, can still be suggested for deletion (see [Limits](#limits)).
 
@@ -128,7 +130,7 @@ Below, a catalog "lists" a path if the rules map one of its addresses to that pa
 Python's split of each address is checked on every call: if the parts don't spell the address again, it's uninterpreted. That check is itself only tested, and so are these:
 - Loading the rules from JSON, and reading a file as lines, including which site each listing belongs to.
 - That a file is refused if only some of its lines have values.
-- That good input is accepted, and that one pipe is never read twice.
+- That good input is accepted, that a repeated `--rules`, `--before` or `--after` is refused, and that one pipe is never read twice.
 - That `--allow-empty` does lift the checks and has to name a listed site, and the words of each refusal.
 - Finding a host under invalid or repeated escapes, and noticing an inner address that has lost a slash.
 - Each protocol's default port and family, and that a host's case doesn't matter.

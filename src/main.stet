@@ -134,7 +134,11 @@ fn main() -> u8 {
   claim if read_snapshots returned _ and not report.print returned _ { result == 3 }
   claim if read_snapshots failed _ { result == 2 and io.printed() == [] }
 
-  options = cli.read<Options>("rollcall") catch e { return cli.report(e) }
+  options = cli.read<Options>("rollcall", reject_repeats: true) catch e {
+    if e.reason == :repeated { return report_error(2, "{e.name} is given more than once") }
+    return cli.report(e)
+  }
+
   snapshots = read_snapshots(options) catch e {
     return match e {
       BadInput(bad) => report_error(2, bad.message)
