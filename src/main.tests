@@ -466,6 +466,50 @@ test "the other options can be repeated" with scenarios {
   })
 }
 
+// Each site keeps its files in /data, and both catalogs give it a copy of x.
+fn write_twin_sites(names: [Text]) {
+  sites = names.map(
+    name => "\"{name}\": \{\"rules\": [\{\"prefix\": \"root://{name}//\", \"folder\": \"/data\"}]}"
+  )
+  write_file("rules", "\{{sites.join(",")}}")
+  rows = names.map(name => "x {name} root://{name}//x")
+  write_catalogs(rows, rows)
+}
+
+// Each listing is written as SITE=FILE.
+fn run_listings(listings: [Text], may_be_empty: [Text] = []) -> CommandResult {
+  options =
+    listings.map(each => "--listing {each}") + may_be_empty.map(site => "--allow-empty {site}")
+  run_command("--rules rules --before before --after after {options.join(" ")}")
+}
+
+fn same_listing(file: Str, site: Str, other: Str) -> CommandResult {
+  refusal("{file}: {site} and {other} have the same listing")
+}
+
+test "one listing doesn't pass for two sites" with scenarios {
+  with_tool(() => {
+    write_twin_sites(["A", "B"])
+    write_file("a", "/data/x\n")
+    expect run_listings(["A=a", "B=./a"]) == same_listing("a", "A", "B")
+  })
+}
+
+test "equal listings, a repeated one and a shared empty one are accepted" with scenarios {
+  with_tool(() => {
+    write_twin_sites(["A", "B", "C", "D"])
+    write_file("a", "/data/x\n")
+    write_file("b", "/data/x\n")
+    write_file("none", "")
+    run = run_listings(["A=a", "A=a", "B=b", "C=none", "D=none"], ["C", "D"])
+    expect run.stdout
+      == "lost\tC\t/data/x\tx\t2 surviving copies: A:/data/x, B:/data/x\n"
+        + "lost\tD\t/data/x\tx\t2 surviving copies: A:/data/x, B:/data/x\n"
+    expect run.stderr.contains("C: 1 lost") and run.exit_code == 1
+    expect run_listings(["C=none", "D=none"], ["C"]) == nothing_for("D", "none", "path")
+  })
+}
+
 test "a reader that goes away ends the tool with 141" with scenarios {
   with_tool(() => {
     write_file("cern", "/eos/b\n")
