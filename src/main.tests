@@ -1,5 +1,6 @@
 // These tests run the real main, and the real Python, on a simulated machine.
-import server/scenarios { CommandResult, run_command, start_command, write_file }
+import file_details
+import server/scenarios { CommandResult, main_host, run_command, start_command, write_file }
 import ./grid
 import ./model { Damage, File, Filing, Folder, Leaves, Style, Value, Values, World }
 
@@ -507,6 +508,68 @@ test "equal listings, a repeated one and a shared empty one are accepted" with s
         + "lost\tD\t/data/x\tx\t2 surviving copies: A:/data/x, B:/data/x\n"
     expect run.stderr.contains("C: 1 lost") and run.exit_code == 1
     expect run_listings(["C=none", "D=none"], ["C"]) == nothing_for("D", "none", "path")
+  })
+}
+
+// Each name leads to a file. The files a and b have equal contents, and blank has no path.
+table Alias  | text: Str | file: Str {
+  plain      | "a"       | "a"
+  dotted     | "./a"     | "a"
+  symlink    | "soft"    | "a"
+  hard_link  | "hard"    | "a"
+  equal      | "b"       | "b"
+  blank      | "blank"   | "blank"
+  blank_link | "void"    | "blank"
+}
+
+type Twin = north | south | west
+
+test "there's a report just when no file's paths stand for two sites" (
+  first: (Twin, Alias),
+  others: List<(Twin, Alias)>,
+) with scenarios {
+  given = [first] + others.first_items(each(1, 2, 5))
+  refusals = given.flat_map(
+    ((site, alias)) => given
+      .filter(
+        ((other, name)) => other != site and name.file == alias.file and alias.file != "blank"
+      )
+      .map(((other, _)) => same_listing(alias.text, site.name, other.name))
+  )
+
+  with_tool(() => {
+    write_twin_sites(Twin.all.map(site => Text(site.name)))
+    write_file("a", "\n/data/x\n")
+    write_file("b", "\n/data/x\n")
+    write_file("blank", "\u{feff}\n\r\n")
+    main_host().edit_disk(disk => {
+      with Fs, Disk, FileInfo, FileControl = edit disk {
+        file_details.make_symlink("a", "soft")
+        file_details.make_hard_link("a", "hard")
+        file_details.make_symlink("blank", "void")
+      }
+    })
+
+    run = run_listings(
+      given.map(((site, alias)) => "{site.name}={alias.text}"),
+      given.map(((site, _)) => Text(site.name)),
+    )
+    if refusals.is_empty() {
+      has_loss = given.any(
+        ((site, _)) => given.all(((other, name)) => other != site or name.file == "blank")
+      )
+      expect run.exit_code == if has_loss { 1 } else { 0 }
+    } else {
+      expect refusals.has(run)
+    }
+  })
+}
+
+test "a shared listing is named as that, even if its paths suit only one of the sites"
+    with scenarios {
+  with_tool(() => {
+    expect run_listings(["CERN=cern", "RAL=cern"]) == same_listing("cern", "CERN", "RAL")
+    expect run_listings(["RAL=cern", "CERN=cern"]) == same_listing("cern", "RAL", "CERN")
   })
 }
 

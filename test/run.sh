@@ -58,6 +58,15 @@ cat cern.txt | { cat after.tsv | expect_exit 1 --after /dev/stdin --listing CERN
   > out; } 3<&0
 diff expected out
 
+# A file that has a path can't be two sites' listing, under any of its names.
+ln cern.txt hard
+ln -s cern.txt soft
+for name in hard soft /dev/stdin; do
+  expect_exit 2 --after after.tsv --listing DESY=$name < cern.txt > out
+  test ! -s out
+  grep -qF 'CERN and DESY have the same listing' err
+done
+
 # A dump that failed leaves its pipe empty.
 false | expect_exit 2 --after /dev/stdin > out
 test ! -s out
