@@ -15,7 +15,7 @@ None.
 9. A copy is called damaged only if storage contradicts a value that both catalogs give, and it's never suggested for deletion.
 10. A copy whose size or checksum contradicts its own rows in the later catalog is never called surviving.
 11. Each orphan is reported exactly once, on its own line or in one folder's count.
-12. If I get a report, every file that I gave was read.
+12. If I get a report, every file that I gave was read, and no file's paths stood for two sites.
 
 ## Other rules
 - A site's host is looked for anywhere in an uninterpreted address, by whole labels, in any case, as it's written or under any number of `%` escapes. If the rules know neither the site that its line names nor the host that Python finds, it counts against all sites.

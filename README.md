@@ -68,10 +68,13 @@ A catalog's or a listing's lines may end with two more fields, each after a tab:
 
 One catalog's rows for the same logical file and stored file pool their known values. So do a site's lines for one path, so checksums can come in a second `--listing`. If pooled values disagree, there's no report.
 
+A listing file that has a path is refused if it's given for two sites, even under another name or through a link. Separate files with equal contents are accepted. So is one file given twice for one site, or one empty file for several sites that `--allow-empty` names, unless it's a pipe.
+
 For each site with a `--listing`, both catalogs must have a row that names the site, even if its address is uninterpreted, and each of its listing files must have a path. Otherwise there's no report. If a site really is new, retired or wiped, `--allow-empty SITE` lifts these checks for that site alone, and its empty inputs are believed. The option can be repeated, and has to name a listed site.
 
 ## Limits
 - Sites that share storage under different hosts must be written as one site. Otherwise each one's files are orphans at the other.
+- Swapped listings can't be noticed where sites have the same folders, and nor can a copy of one site's listing that's given for another.
 - An address must not lead to a link. The link would be called lost, and its target an orphan unless that's cataloged too.
 - A cataloged folder keeps only the files below its own storage path, and not those that a longer prefix maps elsewhere.
 - A copy is compared only with its own rows' values, and not with those of its file's other copies. If the later catalog gives a file the size 20 at CERN and `-` at DESY, then DESY's copy is called surviving even if it's listed with the size 10.
@@ -128,7 +131,7 @@ Below, a catalog "lists" a path if the rules map one of its addresses to that pa
 
 ## What's only tested or checked
 Python's split of each address is checked on every call: if the parts don't spell the address again, it's uninterpreted. That check is itself only tested, and so are these:
-- Loading the rules from JSON, and reading a file as lines, including which site each listing belongs to.
+- Loading the rules from JSON, and reading a file as lines, including which site each listing belongs to, and that no file's paths stand for two sites.
 - That a file is refused if only some of its lines have values.
 - That good input is accepted, that a repeated `--rules`, `--before` or `--after` is refused, and that one pipe is never read twice.
 - That `--allow-empty` does lift the checks and has to name a listed site, and the words of each refusal.

@@ -24,6 +24,24 @@ pub fn refuse_shared_pipe(files: [cli.File]) {
   }
 }
 
+// Where two sites have the same folders, one's listing would pass for the other's. This reads the
+// start of a file that's shared, so a shared pipe has to be refused first.
+pub fn refuse_shared_listing(files: [(Text, cli.File)], sites: Sites) {
+  var first_uses = Map<(Int, Int), Size>()
+  for index, (site, file) in files {
+    // `read_storage` refuses an unknown site or a missing file.
+    if not sites.has(site) { continue }
+    stat = io.stat(file.path()) else continue
+
+    (first_site, first_file) = files[first_uses.get_or_insert((stat.device, stat.inode), index)]
+    if site == first_site { continue }
+    var lines = Lines.open(file)
+    if lines.next_path() is not none {
+      fail BadInput { message: "{first_file}: {first_site} and {site} have the same listing" }
+    }
+  }
+}
+
 pub fn read_sites(file: cli.File) -> Sites {
   Sites.parse(io.reader(file.path()).read_all()) catch sites.BadRules(e) {
     fail BadInput { message: "{file}: {e.message}" }

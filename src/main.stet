@@ -84,6 +84,7 @@ fn read_snapshots(options: Options) -> Snapshots {
   inputs.refuse_shared_pipe([options.rules, options.before, options.after] + listing_files)
 
   sites = inputs.read_sites(options.rules)
+  inputs.refuse_shared_listing(options.listings, sites)
   storage = inputs.read_storage(options.listings, options.may_be_empty, sites)
   before = inputs.read_catalog(options.before, sites)
   after = inputs.read_catalog(options.after, sites)
