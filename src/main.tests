@@ -94,6 +94,37 @@ test "a line is read as it is, with no comments and no trimming" with scenarios 
   })
 }
 
+test "the byte-order marks of joined catalog parts don't hide a loss" with scenarios {
+  mark = "\u{feff}"
+  x = "x\tCERN\troot://eos.example//eos/x\n"
+  y = "y\tCERN\troot://eos.example//eos/y\n"
+  spare = "y\tDESY\troot://desy.example//store/y\n"
+  with_tool(() => {
+    write_file("before", "{mark}{row}{mark}{x}{y}{mark}{spare}")
+    write_file("after", "{mark}{mark}{row}{x}{y}{mark}\n{mark}{mark}{spare}")
+    run = run_with("desy", "/pnfs/y\n", "{arguments} --listing DESY=desy")
+    expect run.stdout.lines() == [
+      "lost\tCERN\t/eos/x\tx\tno surviving copy",
+      "lost\tCERN\t/eos/y\ty\t1 surviving copy: DESY:/pnfs/y",
+    ]
+
+    expect run.stderr.starts_with(
+      "CERN: 2 lost, 0 damaged, 0 orphan, 0 unmatched, 0 uninterpreted, 0 in-transit"
+    )
+    expect run.exit_code == 1
+  })
+}
+
+test "a listing has at most one mark, and a mark isn't a whole line" with scenarios {
+  why = "the path doesn't begin with a slash"
+  with_tool(() => {
+    expect run_with("after", "{row}\u{feff}")
+      == refusal("after: line 2: it has no line ending, so the file may be cut short")
+    expect run_with("cern", "\u{feff}\u{feff}/eos/a\n") == refusal("cern: line 1: {why}")
+    expect run_with("cern", "/eos/a\n\u{feff}/eos/b\n") == refusal("cern: line 2: {why}")
+  })
+}
+
 test "a damaged catalog gives no report at all" with scenarios {
   name = each("before", "after")
   with_tool(() => {
