@@ -964,9 +964,12 @@ fn run_in(world: World, is_grouped: Bool = false) -> CommandResult {
   write_file("cern", world.listing("CERN"))
   write_file("ral", world.listing("RAL"))
   write_file("ppd", world.listing("PPD"))
+  run_command(arguments_for(world) + if is_grouped { " --group-orphans" } else { "" })
+}
+
+fn arguments_for(world: World) -> Text {
   allowed = world.empty_sites().map(site => " --allow-empty {site}").join("")
-  option = if is_grouped { " --group-orphans" } else { "" }
-  run_command("{arguments} --listing RAL=ral --listing PPD=ppd{allowed}{option}")
+  "{arguments} --listing RAL=ral --listing PPD=ppd{allowed}"
 }
 
 // The model doesn't say why an address is uninterpreted.
@@ -997,6 +1000,32 @@ test "the report matches the model" (generated: World) with scenarios {
 test "the grouped report matches the model" (generated: World) with scenarios {
   world = each(generated, generated.with_more_damage(), generated.with_one_entry())
   with_tool(() => expect_the_models_report(world, is_grouped: true))
+}
+
+// Each line begins with as many byte-order marks as its turn in the repeating pattern says.
+fn marked(catalog: Str, pattern: [MarkCount], ending: Str) -> Text {
+  var text = ""
+  for index, line in catalog.lines() {
+    text.add("{"\u{feff}".repeat(pattern[index % pattern.size])}{line}{ending}")
+  }
+
+  text
+}
+
+type MarkCount = Int where 0 <= it <= 3
+
+test "marks at the start of a catalog's lines never change the report" (
+  world: World,
+  before: [MarkCount; 5],
+  after: [MarkCount; 5],
+) with scenarios {
+  ending = each("\n", "\r\n")
+  with_tool(() => {
+    unmarked = run_in(world)
+    write_file("before", marked(world.catalog(:before), before, ending))
+    write_file("after", marked(world.catalog(:after) + "\n", after, ending))
+    expect run_command(arguments_for(world)) == unmarked
+  })
 }
 
 test "each way that a copy's values can agree or differ matches the model" with scenarios {
