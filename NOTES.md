@@ -16,6 +16,7 @@ None.
 10. A copy whose size or checksum contradicts its own rows in the later catalog is never called surviving.
 11. Each orphan is reported exactly once, on its own line or in one folder's count.
 12. If I get a report, every file that I gave was read, and no file's paths stood for two sites.
+13. Byte-order marks at the start of a catalog's rows never change my report.
 
 ## Other rules
 - A site's host is looked for anywhere in an uninterpreted address, by whole labels, in any case, as it's written or under any number of `%` escapes. If the rules know neither the site that its line names nor the host that Python finds, it counts against all sites.
@@ -38,7 +39,7 @@ None.
 - Only a site's own rules keep its folders from being grouped, and only by their `folder`, not their `prefix`.
 - The refusal of an empty input names the site, the file and `--allow-empty`. If several fall short, it names one.
 - A listing is refused if it has a path outside its site's folders, or a folder, which is known by a final slash, by a listed file below it, or, if no catalog lists the path itself, by a cataloged file below it. So is one with a path that has a control character, a `.` or `..`, or a final blank.
-- A catalog or a listing is refused if it isn't UTF-8, or if its last line has no line ending, since it may have been cut short. CR LF and a byte-order mark are accepted, and so are empty lines in a catalog. There are no comments or headers.
+- A catalog or a listing is refused if it isn't UTF-8, or if its last line has no line ending, since it may have been cut short. That holds even if the line is only a byte-order mark. CR LF is accepted, and so are one mark at the start of a listing, and empty lines in a catalog. There are no comments or headers.
 - A listing is refused if it has an empty line after a path, or if only some of its paths end in CR LF, since a stored name may end in an LF or a CR. Two cases can't be noticed: every name ends in a CR, or a folder's name ends in an LF and has a whole storage path below it. README.md's `find` command leaves both out.
 - A file's first line that isn't empty settles whether it has sizes and checksums. So a listing of bare paths is misread if every name in it ends in a tab, a size, a tab and a checksum. README.md's `find` command leaves those out too.
 - `--before` and `--after` can't be the same file, and no two inputs can be the same pipe.

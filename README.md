@@ -60,7 +60,7 @@ The other lines, the exit code and the summary are the same as without the optio
 - **A listing** has the absolute path of every file in a site's folders, one to a line, as `find /eos -type f` prints them, with no empty lines between or after them. Give `--listing` for each site that you want checked.
 - **The rules** give each site some address prefixes, and the storage folder that each leads to. The longest prefix that matches is used. `ignored_parameters` names the query parameters that don't change which file is meant.
 
-A repeated `--rules`, `--before` or `--after` is refused. If a catalog comes in parts, join them, as with `cat`.
+A repeated `--rules`, `--before` or `--after` is refused. If a catalog comes in parts, join them, as with `cat`. Any byte-order marks at the start of a catalog's line are dropped, and a line with nothing else is empty.
 
 A catalog's or a listing's lines may end with two more fields, each after a tab: the size in bytes, as 1 to 15 decimal digits, and the Adler-32 checksum, as 1 to 8 hexadecimal digits in either case. Write `-` for a value that's unknown, since an empty field is refused. Within one file, every line has the two fields or none does. With GNU find, this lists storage with sizes:
 
@@ -132,6 +132,7 @@ Below, a catalog "lists" a path if the rules map one of its addresses to that pa
 ## What's only tested or checked
 Python's split of each address is checked on every call: if the parts don't spell the address again, it's uninterpreted. That check is itself only tested, and so are these:
 - Loading the rules from JSON, and reading a file as lines, including which site each listing belongs to, and that no file's paths stand for two sites.
+- That byte-order marks at the start of a catalog's lines never change the report.
 - That a file is refused if only some of its lines have values.
 - That good input is accepted, that a repeated `--rules`, `--before` or `--after` is refused, and that one pipe is never read twice.
 - That `--allow-empty` does lift the checks and has to name a listed site, and the words of each refusal.

@@ -9,6 +9,7 @@ import ./sites { Sites }
 import ./urls { Urls }
 
 const rows_per_batch = 4096
+const byte_order_mark = "\u{feff}"
 
 pub data BadInput { message: Text }
 
@@ -199,11 +200,13 @@ type Lines {
 
 fn Lines.open(file: cli.File) -> Lines { Lines { file, reader: io.reader(file.path()) } }
 
-// Returns a catalog's next line that isn't empty.
+// Returns a catalog's next line that isn't empty. A catalog may be joined from parts that each
+// begin with a byte-order mark, and some of them may have nothing else.
 fn Lines.next_row(edit self) -> Text? {
   loop {
     text = try @next_whole()
-    line = text.trim_suffix("\r")
+    var line = text.trim_suffix("\r")
+    while line.strip_prefix(byte_order_mark) is some(rest) { line = rest }
     if not line.is_empty() { return line }
   }
 }
@@ -239,7 +242,7 @@ fn Lines.next_whole(edit self) -> Text? {
   }
 
   text = bytes.utf8() else fail @refusal("it isn't UTF-8")
-  if @line_number == 1 { text.trim_prefix("\u{feff}") } else { text }
+  if @line_number == 1 { text.trim_prefix(byte_order_mark) } else { text }
 }
 
 // A stored name may hold tabs, so among bare paths it could pass for another file and its values.

@@ -85,7 +85,7 @@ fn run_with(name: Str, contents: [u8], command: Str = arguments) -> CommandResul
 }
 
 test "a line is read as it is, with no comments and no trimming" with scenarios {
-  name = each("#a", " a", "\u{feff}a")
+  name = each("#a", " a", " \u{feff}a", "a\u{feff}")
   with_tool(() => {
     rows = "{row}{name}\tCERN\troot://eos.example//eos/b\n"
     write_file("before", rows)
