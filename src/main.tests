@@ -957,6 +957,62 @@ test "a file that arrived after the listing isn't deleted with its folder" with 
   })
 }
 
+test "a file that was moved in storage alone isn't suggested for deletion" with scenarios {
+  rows: List<Text> = ["run7 CERN root://eos.example//eos/x 20 aa"]
+  with_tool(() => {
+    write_catalogs(rows, rows)
+    write_lines("cern", [
+      "/eos/new/x 20 aa",
+      "/eos/new/ax 1 -",
+      "/eos/new/tmp/X 2 -",
+      "/eos/new/tmp/run7 4 -",
+      "/eos/other/x 99 bb",
+    ])
+    run = run_grouped(arguments)
+    expect run.stdout.lines() == [
+      "lost\tCERN\t/eos/x\trun7\tno surviving copy",
+      "orphan\tCERN\t/eos/new/ax\t-\tdeletion suggested; size 1",
+      "orphan\tCERN\t/eos/new/tmp/\t-\tdeletion suggested; whole folder, 2 files; size 6",
+      "unmatched\tCERN\t/eos/new/x\t-\tkeep: a lost copy has the same file name",
+      "unmatched\tCERN\t/eos/other/x\t-\tkeep: a lost copy has the same file name",
+    ]
+
+    expect run.stderr
+      == "CERN: 1 lost, 0 damaged, 3 orphan, 2 unmatched, 0 uninterpreted, 0 in-transit; "
+        + "known orphan bytes: 7\n"
+    expect run.exit_code == 1
+  })
+}
+
+test "only a lost copy holds its file name back, at its own site, even if another survives"
+    with scenarios {
+  rows: List<Text> = [at_cern("x", "- -"), at_desy("x", "- -"), at_cern("d", "20 -")]
+  with_tool(() => {
+    write_catalogs(rows, rows + [at_cern("set", "- -"), at_cern("t", "- -")])
+    write_lines("cern", [
+      "/eos/d 10 -", "/eos/set/x - -", "/eos/m/x - -", "/eos/m/t - -", "/eos/m/d - -",
+    ])
+    write_lines("desy", ["/pnfs/x", "/pnfs/m/x"])
+    run = run_command("{arguments} --listing DESY=desy")
+    expect run.stdout.lines() == [
+      "damaged\tCERN\t/eos/d\td\tno surviving copy; size 10, expected 20",
+      "lost\tCERN\t/eos/x\tx\t1 surviving copy: DESY:/pnfs/x",
+      "orphan\tCERN\t/eos/m/d\t-\tdeletion suggested",
+      "orphan\tCERN\t/eos/m/t\t-\tdeletion suggested",
+      "orphan\tDESY\t/pnfs/m/x\t-\tdeletion suggested",
+      "unmatched\tCERN\t/eos/m/x\t-\tkeep: a lost copy has the same file name",
+      "unmatched\tCERN\t/eos/set/x\t-\tkeep: a catalog lists a folder above it",
+      "in-transit\tCERN\t/eos/set\tset\tarriving, not in the listing",
+      "in-transit\tCERN\t/eos/t\tt\tarriving, not in the listing",
+    ]
+
+    expect run.stderr.starts_with(
+      "CERN: 1 lost, 1 damaged, 2 orphan, 2 unmatched, 0 uninterpreted, 2 in-transit"
+    )
+    expect run.exit_code == 1
+  })
+}
+
 fn run_in(world: World, is_grouped: Bool = false) -> CommandResult {
   write_file("rules", world.rules())
   write_file("before", world.catalog(:before))
