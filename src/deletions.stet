@@ -1,7 +1,7 @@
 // Decides whether each orphan's deletion is suggested by itself, or with its whole folder.
 import ./catalogs { Catalog }
 import ./paths { Place }
-import ./snapshots { Snapshots }
+import ./snapshots { Replica, Snapshots }
 
 // A folder comes with all the stored files below it.
 pub type Deletion = file(Place) | folder(Place, files: List<Place>)
@@ -33,6 +33,7 @@ pub fn suggested(snapshots: Snapshots, group_orphans: Bool) -> List<Deletion> {
   }
 
   claim every each in result { is_harmless(each, snapshots) }
+  claim every each in result { spares_moved_files(each, snapshots) }
 
   orphans = snapshots.orphans()
   proof paths.each_is_there_once(orphans)
@@ -63,6 +64,19 @@ pub spec fn is_harmless(deletion: Deletion, snapshots: Snapshots) -> Bool {
       and if deletion.removes(place) {
         not is_cataloged(place, snapshots) and not snapshots.has_cataloged_above(place)
       }
+  }
+}
+
+// A lost copy may only have been moved, so no stored file of its name goes from its site.
+spec fn spares_moved_files(deletion: Deletion, snapshots: Snapshots) -> Bool {
+  every lost: Replica, file: Place, name: Text {
+    if snapshots.is_lost(lost)
+        and lost.place.path.has_file_name(name)
+        and snapshots.storage.files.has(file)
+        and file.site == lost.place.site
+        and file.path.has_file_name(name) {
+      not deletion.removes(file)
+    }
   }
 }
 

@@ -111,6 +111,10 @@ pub spec fn StoragePath.is_below(self, folder: StoragePath) -> Bool {
   Text(self).bytes.starts_with(Text(folder).bytes + ['/'])
 }
 
+pub spec fn StoragePath.has_file_name(self, name: Text) -> Bool {
+  not name.has('/') and Text(self).bytes.ends_with(['/'] + name.bytes)
+}
+
 pub spec fn StoragePath.is_apart_from(self, other: StoragePath) -> Bool {
   self != other and not @is_below(other) and not other.is_below(self)
 }
