@@ -17,6 +17,7 @@ None.
 11. Each orphan is reported exactly once, on its own line or in one folder's count.
 12. If I get a report, every file that I gave was read, and no file's paths stood for two sites.
 13. Byte-order marks at the start of a catalog's rows never change my report.
+14. I'm never told to delete a file, by itself or with its folder, that has the file name of a copy lost at its site.
 
 ## Other rules
 - A site's host is looked for anywhere in an uninterpreted address, by whole labels, in any case, as it's written or under any number of `%` escapes. If the rules know neither the site that its line names nor the host that Python finds, it counts against all sites.

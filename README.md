@@ -21,8 +21,8 @@ Each finding is a line of five fields, with tabs between them: its kind, the sit
 |-|-|
 | `lost` | Both catalogs list this copy, and the site's listing doesn't. |
 | `damaged` | Storage has this copy, but with another size or checksum than both catalogs give, and the catalogs disagree on neither. It's ranked among the lost. |
-| `orphan` | Storage has it, and neither catalog lists it or a folder above it. These are the deletion suggestions. The details give the size, if it's known. |
-| `unmatched` | It would be an orphan, but the site has an uninterpreted address, or else a catalog lists a folder above it. |
+| `orphan` | Storage has it, neither catalog lists it, and there's no reason to keep it as `unmatched`. These are the deletion suggestions. The details give the size, if it's known. |
+| `unmatched` | It would be an orphan, but the site has an uninterpreted address, or else a catalog lists a folder above it, or else a copy that's lost at its site has the same file name. The details give the first of those reasons. |
 | `uninterpreted` | This address wasn't mapped to a path. The details say why. |
 | `in-transit` | Only one catalog lists this copy, so it was arriving or leaving. Or it's changing: both list it and storage has it, but their values disagree in any other way, so it may have been rewritten. |
 
@@ -37,6 +37,8 @@ A site's summary looks like this:
 An uninterpreted address counts against the site that its line names, and against any site whose host appears in it, even if it's too damaged to split.
 
 A dataset may be registered as one folder. The stored files below it, at any depth, are kept as `unmatched` unless they're cataloged too. The folder's own path is still lost or in transit, since no file is there.
+
+A lost file may only have been moved. So if `/eos/x` is lost, that site's uncataloged `/eos/new/x` is `unmatched`, and says `keep: a lost copy has the same file name`. A file name is the part of the path after the last slash, and is compared exactly. Sizes, checksums and surviving copies make no difference. Damaged and in-transit copies hold no name back.
 
 The exit code is 0 if nothing but transfers was found, 1 for any other finding, 2 for bad input, which gives no report, and 3 if the report couldn't be written.
 
@@ -74,8 +76,10 @@ For each site with a `--listing`, both catalogs must have a row that names the s
 
 ## Limits
 - Sites that share storage under different hosts must be written as one site. Otherwise each one's files are orphans at the other.
+- A lost file that was renamed as well as moved is still suggested for deletion. So are the files of a dataset that's registered as one folder, if that folder was moved.
+- One loss holds back all of its site's files of that name, however many there are, and whatever they hold.
 - Swapped listings can't be noticed where sites have the same folders, and nor can a copy of one site's listing that's given for another.
-- An address must not lead to a link. The link would be called lost, and its target an orphan unless that's cataloged too.
+- An address must not lead to a link. The link would be called lost, and its target an orphan unless that's cataloged too, or has the same file name.
 - A cataloged folder keeps only the files below its own storage path, and not those that a longer prefix maps elsewhere.
 - A copy is compared only with its own rows' values, and not with those of its file's other copies. If the later catalog gives a file the size 20 at CERN and `-` at DESY, then DESY's copy is called surviving even if it's listed with the size 10.
 - A grouped folder is judged only by the listing and the two catalogs. Deleting it whole also takes anything that they don't show, such as a link, a name that the listing left out, or a file that was registered after the second catalog.
@@ -119,7 +123,8 @@ Below, a catalog "lists" a path if the rules map one of its addresses to that pa
 **Findings**
 - A copy is printed as `lost` exactly when both catalogs list it, and its site was listed without it.
 - A copy is printed as `damaged` exactly when the catalogs disagree on neither value, and its listing contradicts one that both give. It's never an orphan.
-- A stored file is an `orphan` exactly when neither catalog lists it or a path above it at its site, and no uninterpreted address counts against its site. No orphan has a listed or cataloged file below it.
+- A stored file is an `orphan` exactly when neither catalog lists it or a path above it at its site, no uninterpreted address counts against its site, and no copy that's lost there has its file name. No orphan has a listed or cataloged file below it.
+- No suggested deletion, of a file or of a folder, takes a listed file that has the file name of a copy lost at its site.
 - Each orphan is reported exactly once. It has its own line, unless `--group-orphans` puts it in a folder's.
 - With that option, a folder is printed exactly when it [can be grouped](#grouping-orphans) and no folder above it can. Its line stands where its first file's would, and replaces the lines of all the listed files below it. Neither catalog lists the folder, or a path above or below it.
 - A loss is a lost or a damaged copy. Another copy of its file survives exactly when the later catalog lists it, and a listing shows it with no size or checksum that contradicts that copy's own rows in that catalog. Each is counted once, and a damaged copy is neither surviving nor unchecked.

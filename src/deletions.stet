@@ -108,6 +108,9 @@ spec fn is_needed(folder: Place, snapshots: Snapshots) -> Bool {
     or (any named in snapshots.rule_folders { named.is_below(folder) })
     or (any place, _ in snapshots.before.names { place.is_below(folder) })
     or (any place, _ in snapshots.after.names { place.is_below(folder) })
+    or (any place, _ in snapshots.storage.files {
+      place.is_below(folder) and snapshots.is_lost_name(place.file_name())
+    })
 }
 
 spec fn is_cataloged(place: Place, snapshots: Snapshots) -> Bool {
@@ -231,8 +234,9 @@ proof fn can_go(folder: Place, orphan: Place, place: Place, snapshots: Snapshots
   claim snapshots.storage.files.has(place) == snapshots.is_orphan(place)
 }
 
-// Returns the folders that the rules name, and all those above them or above a cataloged path. That
-// path needn't be in a listing, since its file may have arrived later.
+// Returns the folders that the rules name, and all those above them, above a stored file that has a
+// lost copy's name, or above a cataloged path. That path needn't be in a listing, since its file
+// may have arrived later.
 fn needed_folders(snapshots: Snapshots) -> Set<Place> {
   claim every folder: Place { result.has(folder) == is_needed(folder, snapshots) }
   claim is_closed(result)
@@ -252,6 +256,11 @@ fn needed_folders(snapshots: Snapshots) -> Set<Place> {
 
   add_cataloged(snapshots.before, edit needed)
   add_cataloged(snapshots.after, edit needed)
+  lost_names = snapshots.lost_names()
+  for file, _ in snapshots.storage.files {
+    if lost_names.has(file.file_name()) { add_folders_above(file, edit needed) }
+  }
+
   needed
 }
 

@@ -44,3 +44,9 @@ test "no folder is grouped in a dataset, or at a site with an uninterpreted addr
   files: List<Text> = ["CERN /eos/d/e/a", "CERN /eos/d/e/b", "RAL /ceph/d/a", "RAL /ceph/d/b"]
   expect groups(rows, files, []) == ["/ceph/d/ 2"]
 }
+
+test "a file that has a lost copy's name holds back just the folders above it" {
+  rows: List<Text> = ["k CERN root://eos.example//eos/k"]
+  files = ["e/a", "e/k", "e/z", "f/a", "f/b"].map(name => "CERN /eos/d/{name}")
+  expect groups(rows, files, rows) == ["/eos/d/e/a", "/eos/d/e/z", "/eos/d/f/ 2"]
+}

@@ -350,6 +350,14 @@ fn World.is_lost(self, name: Name, file: File) -> Bool {
     and @lists(:after, name, file)
 }
 
+fn World.has_lost_name(self, file: File) -> Bool {
+  @files().any(
+    other => other.site() == file.site()
+      and @path(other).split('/').last() == @path(file).split('/').last()
+      and Name.all.any(name => @is_lost(name, other))
+  )
+}
+
 fn World.is_in_all_three(self, name: Name, file: File) -> Bool {
   @is_seen(file) and @lists(:before, name, file) and @lists(:after, name, file)
 }
@@ -504,6 +512,8 @@ pub fn World.findings(self, is_grouped: Bool = false) -> List<Text> {
         unmatched.push("unmatched\t{place}\t-\tkeep: an uninterpreted address may name it")
       } else if lines.any(line => @is_below(file, line.file) and line.is_understood()) {
         unmatched.push("unmatched\t{place}\t-\tkeep: a catalog lists a folder above it")
+      } else if @has_lost_name(file) {
+        unmatched.push("unmatched\t{place}\t-\tkeep: a lost copy has the same file name")
       } else {
         orphans.push(file)
       }

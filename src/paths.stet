@@ -19,6 +19,11 @@ pub fn Place.is_inside(self, folder: Place) -> Bool {
   @site == folder.site and @path.is_inside(folder.path)
 }
 
+// What a stored file keeps if it's moved to another folder.
+pub data FileName { site: Text, text: Text }
+
+pub fn Place.file_name(self) -> FileName { FileName { site: @site, text: @path.file_name() } }
+
 pub spec fn are_ascending(places: [Place]) -> Bool {
   every j in 0..places.size {
     every i in 0..j { places[i] < places[j] }
@@ -109,6 +114,16 @@ pub fn StoragePath.is_inside(self, folder: StoragePath) -> Bool {
 
 pub spec fn StoragePath.is_below(self, folder: StoragePath) -> Bool {
   Text(self).bytes.starts_with(Text(folder).bytes + ['/'])
+}
+
+// Returns the part after the last slash. The top folder has none, so its name is empty.
+pub fn StoragePath.file_name(self) -> Text {
+  claim never panics
+  claim every name: Text {
+    @has_file_name(name) == (name == result and not Text(self).is_empty())
+  }
+
+  Text(self).cut_last('/').1 else ""
 }
 
 pub spec fn StoragePath.has_file_name(self, name: Text) -> Bool {

@@ -31,3 +31,7 @@ test "a path that's accepted is printed exactly" (name: Text, char: Char) {
 }
 
 expect StoragePath.read("/a{each("\x7f", "\u{85}", "\u{2028}", "\u{202e}")}b") fails :unprintable
+
+expect StoragePath("/data/run 1/a.root").file_name() == "a.root"
+expect StoragePath("/data").file_name() == "data"
+expect StoragePath("").file_name() == ""

@@ -6,7 +6,7 @@ import ./contents { Contents, mismatch }
 import ./deletions { Deletion }
 import ./losses { Loss }
 import ./paths { Place }
-import ./snapshots { Replica, Snapshots }
+import ./snapshots { Replica, Snapshots, Unmatched }
 
 // The report has them in this order, except that lost and damaged copies are ranked together.
 pub table Kind  | label: Str      | needs_attention: Bool {
@@ -78,7 +78,7 @@ pub fn findings(snapshots: Snapshots, group_orphans: Bool) -> List<Finding> {
   claim result
     == losses.worst_first(snapshots).map(lost)
       + deletions.suggested(snapshots, group_orphans).map(each => orphan(each, snapshots))
-      + snapshots.unmatched().map(place => unmatched(place, snapshots))
+      + snapshots.unmatched().map(unmatched)
       + snapshots.before.uninterpreted.map(entry => set_aside(entry, "before"))
       + snapshots.after.uninterpreted.map(entry => set_aside(entry, "after"))
       + snapshots.arriving().map(replica => in_transit(replica, "arriving", snapshots))
@@ -86,15 +86,35 @@ pub fn findings(snapshots: Snapshots, group_orphans: Bool) -> List<Finding> {
       + snapshots.copies_that_are(:changing)
         .map(replica => in_transit(replica, "changing", snapshots))
 
-  losses.worst_first(snapshots).map(lost)
+  all = losses.worst_first(snapshots).map(lost)
     + deletions.suggested(snapshots, group_orphans).map(each => orphan(each, snapshots))
-    + snapshots.unmatched().map(place => unmatched(place, snapshots))
+    + snapshots.unmatched().map(unmatched)
     + snapshots.before.uninterpreted.map(entry => set_aside(entry, "before"))
     + snapshots.after.uninterpreted.map(entry => set_aside(entry, "after"))
     + snapshots.arriving().map(replica => in_transit(replica, "arriving", snapshots))
     + snapshots.leaving().map(replica => in_transit(replica, "leaving", snapshots))
     + snapshots.copies_that_are(:changing)
       .map(replica => in_transit(replica, "changing", snapshots))
+
+  spec worst = losses.worst_first(snapshots)
+  spec suggested = deletions.suggested(snapshots, group_orphans)
+  prove every i, loss in worst { all[i] == lost(loss) }
+  prove every i, deletion in suggested { all[worst.size + i].suggests(deletion) }
+  prove every i in worst.size + suggested.size..all.size {
+    all[i].kind is :unmatched | :uninterpreted | :in_transit
+  }
+
+  spec start = worst.size + suggested.size + snapshots.unmatched().size
+  prove every i, entry in snapshots.before.uninterpreted {
+    all[start + i] == set_aside(entry, "before")
+  }
+
+  prove every i, entry in snapshots.after.uninterpreted {
+    all[start + snapshots.before.uninterpreted.size + i] == set_aside(entry, "after")
+  }
+
+  prove have_the_deletions(all, suggested)
+  all
 }
 
 // They suggest deleting the orphans, and nothing else.
@@ -181,7 +201,7 @@ pub fn print(snapshots: Snapshots, group_orphans: Bool) -> Tally {
     edit tally,
   )
   prove io.printed() == lines_of(tally.findings)
-  print_each(snapshots.unmatched(), place => unmatched(place, snapshots), edit tally)
+  print_each(snapshots.unmatched(), unmatched, edit tally)
   prove io.printed() == lines_of(tally.findings)
   print_each(snapshots.before.uninterpreted, entry => set_aside(entry, "before"), edit tally)
   prove io.printed() == lines_of(tally.findings)
@@ -279,14 +299,8 @@ fn listed_size(place: Place, snapshots: Snapshots) -> i128? {
   i128(try snapshots.storage.files.get(place)?.size)
 }
 
-fn unmatched(place: Place, snapshots: Snapshots) -> Finding {
-  reason = if snapshots.is_doubted(place.site) {
-    "an uninterpreted address may name it"
-  } else {
-    "a catalog lists a folder above it"
-  }
-
-  Finding.at(:unmatched, place, "-", "keep: {reason}")
+fn unmatched(file: Unmatched) -> Finding {
+  Finding.at(:unmatched, file.place, "-", "keep: {file.reason.message}")
 }
 
 fn what_is_left(loss: Loss) -> Text {

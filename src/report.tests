@@ -130,12 +130,17 @@ fn Node.is_at_or_above(self, other: Node) -> Bool {
 
 fn Node.is_above(self, other: Node) -> Bool { @is_at_or_above(other) and self != other }
 
-test "a stored file is an orphan only if nothing at or above it is cataloged" (
+fn Node.is_named_like(self, other: Node) -> Bool {
+  other.is_at_ral == @is_at_ral and (other.below.last() else other.top) == (@below.last() else @top)
+}
+
+test "a stored file is an orphan only if nothing at or above it is cataloged, or lost by its name" (
   before: List<Node>,
-  after: List<Node>,
+  added: List<Node>,
   others: List<Node>,
   tail: List<Name>,
 ) {
+  after = each(added, before + added)
   cataloged = before + after
   stored = others + cataloged.map(node => Node { ..node, below: node.below + tail })
   is_ral_doubted = each(false, true)
@@ -145,6 +150,7 @@ test "a stored file is an orphan only if nothing at or above it is cataloged" (
     after.map(node => node.row()) + if is_ral_doubted { ["b RAL n/a"] } else { [] },
   )
 
+  missing = before.filter(node => after.has(node) and not stored.has(node))
   var expected = Set<Text>()
   for node in stored.filter(node => not cataloged.has(node)) {
     place = "{node.site()}\t{node.stored_path()}\t-"
@@ -153,6 +159,8 @@ test "a stored file is an orphan only if nothing at or above it is cataloged" (
         "unmatched\t{place}\tkeep: an uninterpreted address may name it\n"
       } else if cataloged.any(folder => folder.is_at_or_above(node)) {
         "unmatched\t{place}\tkeep: a catalog lists a folder above it\n"
+      } else if missing.any(other => node.is_named_like(other)) {
+        "unmatched\t{place}\tkeep: a lost copy has the same file name\n"
       } else {
         "orphan\t{place}\tdeletion suggested\n"
       }
@@ -173,7 +181,7 @@ test "a tree's orphans are each counted once, under the highest folder that can 
 ) {
   // Most folders are needed unless there are few rows and rules.
   limit = each(0, 1, 100)
-  (earlier, later) = (before.first_items(limit), after.first_items(limit))
+  (earlier, later) = (before.first_items(limit), each(after, before).first_items(limit))
   roots = ruled.first_items(limit)
   leaves = (others + earlier).flat_map(node => tails.first_items(4)
     .map(tail => Node { ..node, below: node.below + tail }))
@@ -187,7 +195,10 @@ test "a tree's orphans are each counted once, under the highest folder that can 
 
   cataloged = earlier + later
   files = Set.of(stored).keys().sorted_by(node => (node.is_at_ral, node.stored_path()))
-  orphans = files.filter(node => not cataloged.any(listed => listed.is_at_or_above(node)))
+  missing = earlier.filter(node => later.has(node) and not files.has(node))
+  orphans = files
+    .filter(node => not cataloged.any(listed => listed.is_at_or_above(node)))
+    .filter(node => not missing.any(other => node.is_named_like(other)))
   var expected = Set<Text>()
   for orphan in orphans {
     var subject = orphan.stored_path(), detail = "size {orphan.below.size}"

@@ -2,7 +2,7 @@
 import ./catalogs { Catalog, Row }
 import ./contents { Readings, Verdict }
 import ./listings { Storage }
-import ./paths { Place }
+import ./paths { FileName, Place }
 import ./sites { Sites }
 import ./urls { Parts }
 
@@ -16,6 +16,15 @@ pub data Snapshots {
 // A logical file's copy at one place.
 pub data Replica { place: Place, name: Text }
 pub Replica is Ordered
+
+// A stored file that would be an orphan, with the first reason that there is to keep it.
+pub data Unmatched { place: Place, reason: Reason }
+
+pub table Reason | message: Str {
+  doubted_site   | "an uninterpreted address may name it"
+  in_dataset     | "a catalog lists a folder above it"
+  lost_name      | "a lost copy has the same file name"
+}
 
 pub spec fn Snapshots.is_lost(self, replica: Replica) -> Bool {
   @before.lists(replica.name, replica.place)
@@ -40,6 +49,11 @@ pub spec fn Snapshots.is_orphan(self, place: Place) -> Bool {
     and not @before.doubted_sites.has(place.site)
     and not @after.doubted_sites.has(place.site)
     and not @has_cataloged_above(place)
+    and not @is_lost_name(place.file_name())
+}
+
+pub spec fn Snapshots.is_lost_name(self, file_name: FileName) -> Bool {
+  any replica: Replica { @is_lost(replica) and replica.place.file_name() == file_name }
 }
 
 pub spec fn Snapshots.has_cataloged_above(self, place: Place) -> Bool {
@@ -74,6 +88,27 @@ pub fn Snapshots.lost(self) -> Set<Replica> {
   }
 
   lost
+}
+
+// A lost copy may only have been moved, and then a stray that has its file name is all that's left.
+pub fn Snapshots.lost_names(self) -> Set<FileName> {
+  claim every file_name: FileName { result.has(file_name) == @is_lost_name(file_name) }
+
+  // Going by `lost` would take seconds longer when most files are lost.
+  var found = Set<FileName>()
+  for place, names in @before.names {
+    invariant every file_name in found { @is_lost_name(file_name) }
+    invariant every replica: Replica {
+      if @is_lost(replica) {
+        _rest.has(replica.place) or found.has(replica.place.file_name())
+      }
+    }
+
+    if not @storage.listed_sites.has(place.site) or @storage.files.has(place) { continue }
+    if names.any((name, _) => @after.lists(name, place)) { found.add(place.file_name()) }
+  }
+
+  found
 }
 
 // Returns none unless both catalogs list this copy, and a listing shows it.
@@ -287,7 +322,14 @@ pub fn Snapshots.orphans(self) -> List<Place> {
 
   strays = @strays()
   kept = @in_datasets(strays)
-  strays.filter(place => not @is_doubted(place.site) and not kept.has(place)).sorted()
+  lost_names = @lost_names()
+  strays
+    .filter(
+      place => not @is_doubted(place.site)
+        and not kept.has(place)
+        and not lost_names.has(place.file_name())
+    )
+    .sorted()
 }
 
 // Nothing at or below the path that a row of either catalog leads to is suggested for deletion. If
@@ -308,20 +350,39 @@ pub proof fn Snapshots.spares(self, row: Row, split: Parts?, sites: Sites, place
   }
 }
 
-// Returns the files that would be orphans, except that an uninterpreted address may name them, or
-// that a catalog lists a folder above them.
-pub fn Snapshots.unmatched(self) -> List<Place> {
-  claim every place: Place {
-    result.has(place)
-      == (@storage.files.has(place)
-        and not @before.names.has(place)
-        and not @after.names.has(place)
-        and (@is_doubted(place.site) or @has_cataloged_above(place)))
+pub fn Snapshots.unmatched(self) -> List<Unmatched> {
+  claim every file: Unmatched {
+    result.has(file) == (@is_stray(file.place) and @reason_to_keep(file.place) == some(file.reason))
   }
 
   strays = @strays()
   kept = @in_datasets(strays)
-  strays.filter(place => @is_doubted(place.site) or kept.has(place)).sorted()
+  lost_names = @lost_names()
+  strays
+    .filter_map(place => {
+      reason = try first_reason(
+        @is_doubted(place.site),
+        kept.has(place),
+        lost_names.has(place.file_name()),
+      )
+      Unmatched { place, reason }
+    })
+    .sorted_by(file => file.place)
+}
+
+spec fn Snapshots.reason_to_keep(self, place: Place) -> Reason? {
+  first_reason(
+    @is_doubted(place.site),
+    @has_cataloged_above(place),
+    @is_lost_name(place.file_name()),
+  )
+}
+
+table first_reason(is_doubted: Bool, is_in_dataset: Bool, has_lost_name: Bool) -> Reason? {
+  true | _    | _    => :doubted_site
+  _    | true | _    => :in_dataset
+  _    | _    | true => :lost_name
+  _    | _    | _    => none
 }
 
 // A copy that's in just one catalog was changing as storage was listed, so it may or may not show.

@@ -11,7 +11,7 @@ fn verdicts(before: [Text], files: [Text], after: [Text]) -> List<Text> {
 
   snapshots.lost().map(replica => "lost {replica.name}")
     + snapshots.orphans().map(each => "orphan {each.path}")
-    + snapshots.unmatched().map(each => "unmatched {each.path}")
+    + snapshots.unmatched().map(each => "unmatched {each.place.path}")
     + snapshots.arriving().map(replica => "arriving {replica.name}")
     + snapshots.leaving().map(replica => "leaving {replica.name}")
 }

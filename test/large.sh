@@ -67,3 +67,8 @@ grep -qF " $((left + thousands)) orphan," summary
 grep -vF /eos/old/ out | diff ungrouped -
 test "$(grep -F /eos/old/ out | cut -f 3,5 | tr '\t' ' ')" \
   = "/eos/old/ deletion suggested; whole folder, $left files; size $((3 * left))"
+
+# All of CERN's files were moved. The only orphans are those whose names aren't a lost copy's.
+mv left cern
+run --group-orphans
+grep -qF "CERN: $left lost, 0 damaged, $twice orphan, $((997 * thousands)) unmatched," summary

@@ -42,6 +42,12 @@ rest=$((count - 1))
 expect_summary copies copies_again stored \
   "1 lost, 0 damaged, 0 orphan, 0 unmatched, 0 uninterpreted, 0 in-transit; $rest not compared"
 
+# Every file was moved, and they all have one file name.
+rows '%d\n' | sed 's|.*|&\tCERN\troot://eos.example//eos/&/events|' | tee events_again > events
+rows '/eos/new/%d/events\n' > moved
+expect_summary events events_again moved \
+  "$count lost, 0 damaged, 0 orphan, $count unmatched, 0 uninterpreted, 0 in-transit"
+
 # One cataloged folder holds them all.
 printf 'set\tCERN\troot://eos.example//eos/set\n' | tee folder_again > folder
 rows '/eos/set/raw/%d/events\n' > dataset
