@@ -417,6 +417,32 @@ test "escapes don't hide whose an uninterpreted address is" with scenarios {
   })
 }
 
+test "a capital outside ASCII doesn't hide whose an uninterpreted address is" with scenarios {
+  (address, why) = each(
+    ("root://b.example//root://BÜCHER.example//x", "its path holds another address"),
+    ("root://BÜCHER.example:port//x", "it isn't a plain protocol://host:port/path?query"),
+  )
+  rules = `
+    {"A": {"rules": [{"prefix": "root://bücher.example//", "folder": "/a"}]},
+     "B": {"rules": [{"prefix": "root://b.example//", "folder": "/b"}]}}
+    `
+  rows: List<Text> = ["k A root://bücher.example//k", "x B {address}"]
+
+  with_tool(() => {
+    write_file("rules", rules)
+    write_catalogs(rows, rows)
+    write_lines("a", ["/a/k", "/a/x"])
+    run = run_listings(["A=a"])
+    expect run.stdout.lines() == [
+      "unmatched\tA\t/a/x\t-\tkeep: an uninterpreted address may name it",
+      "uninterpreted\tB\t{address}\tx\tbefore, line 2: {why}",
+      "uninterpreted\tB\t{address}\tx\tafter, line 2: {why}",
+    ]
+
+    expect run.stderr.contains("no deletions are suggested") and run.exit_code == 1
+  })
+}
+
 test "a cataloged folder's files aren't suggested for deletion" with scenarios {
   rows = "d\tCERN\troot://eos.example//eos/d\nk\tCERN\troot://eos.example//eos/d/k\n"
   with_tool(() => {
