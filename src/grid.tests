@@ -45,12 +45,13 @@ pub fn place(file: Str) -> Place {
   Place { site, path: StoragePath(path) }
 }
 
-// Escapes each `%`, and any other byte whose turn in the repeating pattern is true.
+// Escapes each `%`, and any other character whose turn in the repeating pattern is true.
 pub fn escaped(text: Str, pattern: [Bool]) -> Text {
   var spelling = ""
-  for index, byte in text.bytes {
+  for index, char in text.char_list() {
     is_chosen = not pattern.is_empty() and pattern[index % pattern.size]
-    spelling.add(if is_chosen or byte == '%' { "%{Int(byte).hex(2)}" } else { "{Char(byte)}" })
+    escape = "{char}".bytes.map(byte => "%{Int(byte).hex(2)}").join("")
+    spelling.add(if is_chosen or char == '%' { escape } else { "{char}" })
   }
 
   spelling
