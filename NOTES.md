@@ -21,6 +21,7 @@ None.
 
 ## Other rules
 - A site's host is looked for anywhere in an uninterpreted address, by whole labels, in any case, as it's written or under any number of `%` escapes. If the rules know neither the site that its line names nor the host that Python finds, it counts against all sites.
+- In that search, case is folded outside ASCII too, so `ß` matches `ss`, and the Turkish `ı` and `İ` match `i`. A host's `xn--` form, or one whose accents are composed in another way, is another host.
 - An address with no known host counts only against the known site that its line names. So if that's the wrong site, and the address is a bare path or uses an alias, its file is suggested for deletion.
 - A suffix such as FTP's `;type=i` is part of a file's name.
 - Storage is taken to be a file system, so `a//b` is `a/b`, and all of one site's hosts lead to the same one.

@@ -34,7 +34,7 @@ A site's summary looks like this:
 
 `not compared` counts the copies that are in both catalogs and the listing, but have no value that all three give, so damage to them can't be reported. It's left out at 0. The bytes are left out if no orphan has a size.
 
-An uninterpreted address counts against the site that its line names, and against any site whose host appears in it, even if it's too damaged to split.
+An uninterpreted address counts against the site that its line names, and against any site whose host appears in it, even if it's too damaged to split. The host is found in any case, outside ASCII too, written plainly or under `%` escapes.
 
 A dataset may be registered as one folder. The stored files below it, at any depth, are kept as `unmatched` unless they're cataloged too. The folder's own path is still lost or in transit, since no file is there.
 
@@ -97,11 +97,11 @@ The protocols are `root`, `roots`, `xroot`, `xroots`, `srm`, `gsiftp`, `http`, `
 
 | Written | Read as |
 |-|-|
-| `root://HOST.:1094//a//b` | `root://host//a/b`. A host's case or final dot, a default port and doubled slashes inside a path don't matter. |
+| `root://HOST.:1094//a//b` | `root://host//a/b`. The case of a host's ASCII letters, its final dot, a default port and doubled slashes inside a path don't matter. |
 | `root://host/a` | A relative path, which only a rule with one slash after the host matches. |
 | `srm://host/srm/managerv2?SFN=/a` | `srm://host/a` |
 | `davs://host/a%20b` | `/a b`. Escapes are decoded for HTTP, WebDAV and GridFTP. |
-| Any other `%`, a `%2F`, a parameter that isn't ignored, a second `?`, a `#`, a user name, `.` or `..`, a final slash, or an address inside the path, even an escaped one or `/root:/host/a` | Uninterpreted |
+| Any other `%`, a `%2F`, a parameter that isn't ignored, a second `?`, a `#`, a user name, a host with a capital outside ASCII, `.` or `..`, a final slash, or an address inside the path, even an escaped one or `/root:/host/a` | Uninterpreted |
 
 ## What's proved
 The proofs cover runs that finish. They start from the options, the rules and the lines as they were read, and from Python's split of each address. They end at which findings are printed, and most of each line's words are only tested.
@@ -111,7 +111,7 @@ Below, a catalog "lists" a path if the rules map one of its addresses to that pa
 **Addresses**
 - An address is only accepted if each of its parameters is ignored by its site or is SRM's one `SFN`. Escapes are decoded once, and only for HTTP, WebDAV and GridFTP. A host's final dot, a default port and doubled slashes inside a path don't change the file.
 - An accepted address with no final slash is mapped exactly when one of its site's rules covers it. The longest prefix is swapped for its folder, whatever the order of the rules, and the rest of the path is kept. No address can be mapped at two sites.
-- An uninterpreted address counts against the site that its line names, and each site whose host appears in it, as written or decoded once, even if it couldn't be split. If the rules know the named site, it counts against another only when that one's host is found in it.
+- An uninterpreted address counts against the site that its line names, and each site whose host appears in it, as written or decoded once, with its ASCII letters in either case, even if it couldn't be split. If the rules know the named site, it counts against another only when that one's host is found in it.
 
 **Catalogs and listings**
 - Each row becomes a copy at the path that its address maps to, or is kept as uninterpreted if it maps to none. Adding rows to a catalog adds nothing else, and two addresses that map to one path are one copy.
@@ -141,8 +141,8 @@ Python's split of each address is checked on every call: if the parts don't spel
 - That a file is refused if only some of its lines have values.
 - That good input is accepted, that a repeated `--rules`, `--before` or `--after` is refused, and that one pipe is never read twice.
 - That `--allow-empty` does lift the checks and has to name a listed site, and the words of each refusal.
-- Finding a host under invalid or repeated escapes, and noticing an inner address that has lost a slash.
-- Each protocol's default port and family, and that a host's case doesn't matter.
+- Finding a host that has capitals outside ASCII or is under invalid or repeated escapes, and noticing an inner address that has lost a slash.
+- Each protocol's default port and family, and that the case of a host's ASCII letters doesn't change where an address leads.
 - That an address with a query or an escape is accepted when it should be. For any other, that's proved, unless its path has `://` or a folder named for a protocol and a colon, such as `root:` in any case.
 - That no finding other than an orphan is printed twice, and that a path is printed exactly.
 - That `--group-orphans` changes neither the summary nor the exit code.

@@ -1,4 +1,5 @@
 // Works out what an address means in its protocol, or why that can't be known for sure.
+import unicode
 import ./paths { Flaw, StoragePath }
 import ./urls { Parts }
 
@@ -70,7 +71,19 @@ pub fn readings(address: [u8]) -> List<List<u8>> {
   var texts: List<List<u8>> = [address.lower_ascii()]
   if address.percent_decode() is some(decoded) { texts.push_unique(decoded.lower_ascii()) }
   texts.push_unique(without_escapes(address).lower_ascii())
+
+  // The unfolded ones stay, since a ß beside a host ends its label, and an ss doesn't.
+  for text in texts.filter(each => not each.is_ascii()) {
+    texts.push_unique(fold_case(text.utf8_lossy()).into_bytes())
+  }
+
   texts
+}
+
+// Gives one text for every case of a word. Unicode's folding alone would keep the Turkish ı apart
+// from its capital I, and i from İ.
+pub fn fold_case(text: Str) -> Text {
+  unicode.fold_full(text).replace("ı", "i").replace("i\u{307}", "i")
 }
 
 // Decodes until no escape is left, and keeps any `%` that doesn't begin one.

@@ -242,7 +242,7 @@ spec fn Row.is_refused_as(self, entry: Uninterpreted, split: Parts?, sites: Site
 }
 
 pub spec fn Row.doubts(self, site: Text, split: Parts?, sites: Sites) -> Bool {
-  sites.resolve(@site, @address, split) fails and sites.suspects(@site, @address, split).has(site)
+  sites.resolve(@site, @address, split) fails and sites.is_suspect(site, @site, @address, split)
 }
 
 // What this row means is in the catalog, whatever else is.

@@ -75,6 +75,8 @@ pub fn read_catalog(file: cli.File, sites: Sites) -> Catalog {
 
   var catalog = Catalog.new(), batch = List<Row>(), lines = Lines.open(file)
   while lines.next_row() is some(line) {
+    // A batch has only rows that were read, so adding it makes up no site.
+    invariant every row in batch { was_parsed(row) }
     invariant every Row.parse(_, _) returned row { catalog.accounts_for(row) or batch.has(row) }
     invariant every row: Row {
       not was_parsed(row) or is_taken_in(row, catalog, sites) or batch.has(row)

@@ -9,7 +9,12 @@ data WrittenSite is Json { rules: List<WrittenRule>, ignored_parameters: List<Te
 data WrittenRule is Json { prefix: Text, folder: Text }
 
 // What's below `prefix` at this door is stored below `folder`.
-type Rule { door: Door, prefix: StoragePath, folder: StoragePath }
+type Rule {
+  door: Door,
+  prefix: StoragePath,
+  folder: StoragePath,
+  folded_host: Text?,  // This is none unless folding its case changes the host, as from ß to ss.
+}
 
 type Site { rules: List<Rule>, ignored_parameters: List<Text> }
   // No prefix has two rules, so their order never decides where an address leads.
@@ -90,7 +95,9 @@ fn parse_rule(written: WrittenRule) -> Rule {
     fail BadRules { message: "the folder {written.folder}: {flaw.message}" }
   }
 
-  Rule { door: location.door, prefix: location.path, folder }
+  folded = addresses.fold_case(location.door.host)
+  folded_host = if folded == location.door.host { none } else { some(folded) }
+  Rule { door: location.door, prefix: location.path, folder, folded_host }
 }
 
 // If two sites shared files, one's listing would show the other's files as orphans. All of a site's
@@ -237,10 +244,7 @@ pub fn Sites.folders(self) -> Set<Place> {
 // that Python found, it could be anywhere.
 pub fn Sites.suspects(self, name: Str, address: Str, split: Parts?) -> List<Text> {
   claim every other: Text {
-    result.has(other)
-      == (other == name
-        or @has_host_in(other, address, split)
-        or (@by_name.has(other) and @is_strange(name, split)))
+    result.has(other) == @is_suspect(other, name, address, split)
   }
 
   host = if split is some(parts) { addresses.host_of(parts) } else { "" }
@@ -258,11 +262,20 @@ pub fn Sites.suspects(self, name: Str, address: Str, split: Parts?) -> List<Text
   suspects
 }
 
+pub spec fn Sites.is_suspect(self, other: Text, name: Str, address: Str, split: Parts?) -> Bool {
+  opaque
+  other == name
+    or @has_host_in(other, address, split)
+    or (@by_name.has(other) and @is_strange(name, split))
+}
+
 // The address's text is searched too, so this holds of one that couldn't be split.
 pub spec fn Sites.has_host_in(self, name: Text, address: Str, split: Parts?) -> Bool {
   any rule in @rules_of(name) {
-    is_host(rule.door.host, split)
-      or any text in addresses.readings(address) { addresses.mentions_host(text, rule.door.host) }
+    is_host(rule.door.host, split) or any text in addresses.readings(address) {
+      addresses.mentions_host(text, rule.door.host)
+        or (rule.folded_host is some(host) and addresses.mentions_host(text, host))
+    }
   }
 }
 
@@ -279,5 +292,8 @@ spec fn is_host(host: Text, split: Parts?) -> Bool {
 fn Site.uses(self, host: Str) -> Bool { @rules.any(rule => rule.door.host == host) }
 
 fn Site.is_mentioned_in(self, text: [u8]) -> Bool {
-  @rules.any(rule => addresses.mentions_host(text, rule.door.host))
+  @rules.any(rule => {
+    addresses.mentions_host(text, rule.door.host)
+      or (rule.folded_host is some(host) and addresses.mentions_host(text, host))
+  })
 }
