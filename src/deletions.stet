@@ -125,8 +125,10 @@ fn grouped(orphans: [Place], needed: Set<Place>) -> List<Deletion> {
 
   var deletions = List<Deletion>(), start = 0
   while start < orphans.size {
-    // The orphans before `start` are done, and share no unneeded folder with the rest.
+    // The orphans before `start` share no unneeded folder with the rest.
     invariant 0 <= start <= orphans.size and is_boundary(start, orphans, needed)
+
+    // Each of them is in one deletion, in order.
     invariant files_of(deletions) == orphans[..start]
 
     deletion = deletion_at(start, orphans, needed)
@@ -205,7 +207,6 @@ proof fn run_is_right(
 
   if deletion is :file(place) { orphan_is_not_cataloged(place, snapshots) }
   if deletion is :folder(top, files) {
-    prove files.has(files[0]) and files.has(files[1])
     prove every place: Place {
       if place.is_below(top) {
         not is_cataloged(place, snapshots)

@@ -96,6 +96,7 @@ pub fn findings(snapshots: Snapshots, group_orphans: Bool) -> List<Finding> {
     + snapshots.copies_that_are(:changing)
       .map(replica => in_transit(replica, "changing", snapshots))
 
+  // These steps say where each line stands, which the prover is slow to find.
   spec worst = losses.worst_first(snapshots)
   spec suggested = deletions.suggested(snapshots, group_orphans)
   prove every i, loss in worst { all[i] == lost(loss) }

@@ -179,6 +179,10 @@ pub fn Snapshots.not_compared(self) -> Map<Text, Int> {
 
 // Returns the stored files that neither catalog is known to list.
 fn Snapshots.strays(self) -> List<Place> {
+  claim every place: Place {
+    result.count_of(place) == if @is_stray(place) { 1 } else { 0 }
+  }
+
   @storage.files.filter_map((place, _) => if @is_cataloged(place) {
     none
   } else {
@@ -325,9 +329,11 @@ pub fn Snapshots.orphans(self) -> List<Place> {
   lost_names = @lost_names()
   strays
     .filter(
-      place => not @is_doubted(place.site)
-        and not kept.has(place)
-        and not lost_names.has(place.file_name())
+      place => first_reason(
+        @is_doubted(place.site),
+        kept.has(place),
+        lost_names.has(place.file_name()),
+      ) is none
     )
     .sorted()
 }
