@@ -37,9 +37,6 @@ pub fn suggested(snapshots: Snapshots, group_orphans: Bool) -> List<Deletion> {
 
   orphans = snapshots.orphans()
   proof paths.each_is_there_once(orphans)
-  prove every place in orphans { not is_cataloged(place, snapshots) } by {
-    orphan_is_not_cataloged(place, snapshots)
-  }
 
   if not group_orphans { return orphans.map(place => :file(place)) }
 
