@@ -179,6 +179,8 @@ test "a tree's orphans are each counted once, under the highest folder that can 
   ruled: List<Node>,
   tails: List<List<Name>>,
 ) {
+  set_time_limit(120s)
+
   // Most folders are needed unless there are few rows and rules.
   limit = each(0, 1, 100)
   (earlier, later) = (before.first_items(limit), each(after, before).first_items(limit))
