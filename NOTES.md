@@ -1,23 +1,19 @@
 # Notes
 
-## Open questions
-None.
-
 ## Rules that must always hold
 1. A file is called lost only if both catalogs list it and storage doesn't have it, and no such file is left out.
-2. A file is called an orphan only if neither catalog lists it, so I'm never told to delete a transfer in progress.
+2. A file is called an orphan only if neither catalog lists it or a path above it. I'm never told to delete any other, by itself or with its folder, so a transfer in progress and a damaged copy are safe.
 3. A site with uninterpreted addresses gets no deletion suggestions.
-4. Two addresses for the same stored file count as one copy.
-5. Files with no surviving copy come first, whether they're lost or damaged.
-6. No address is guessed at or dropped: it leads to one storage path, or it's reported as uninterpreted.
-7. Unless I allow it for that site, I get no report when a catalog or a listing has nothing for a site that I'm checking.
-8. I'm never told to delete a file that either catalog lists, by itself or with its folder, or one below a path that either lists.
-9. A copy is called damaged only if storage contradicts a value that both catalogs give, and it's never suggested for deletion.
-10. A copy whose size or checksum contradicts its own rows in the later catalog is never called surviving.
-11. Each orphan is reported exactly once, on its own line or in one folder's count.
+4. I'm never told to delete a file, by itself or with its folder, that has the file name of a copy lost at its site.
+5. Each orphan is reported exactly once, on its own line or in one folder's count.
+6. Two addresses for the same stored file count as one copy.
+7. No address is guessed at or dropped: it leads to one storage path, or it's reported as uninterpreted.
+8. A copy is called damaged only if storage contradicts a value that both catalogs give.
+9. A copy whose size or checksum contradicts its own rows in the later catalog is never called surviving.
+10. Files with no surviving copy come first, whether they're lost or damaged.
+11. Unless I allow it for that site, I get no report when a catalog or a listing has nothing for a site that I'm checking.
 12. If I get a report, every file that I gave was read, and no file's paths stood for two sites.
 13. Byte-order marks at the start of a catalog's rows never change my report.
-14. I'm never told to delete a file, by itself or with its folder, that has the file name of a copy lost at its site.
 
 ## Other rules
 - A site's host is looked for anywhere in an uninterpreted address, by whole labels, in any case, as it's written or under any number of `%` escapes. If the rules know neither the site that its line names nor the host that Python finds, it counts against all sites.
