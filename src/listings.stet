@@ -86,41 +86,3 @@ pub spec fn Storage.shows(self, place: Place, value: Value) -> Bool {
 pub spec fn Entry.shows(self, place: Place, value: Value) -> Bool {
   @place == place and @contents.has(value)
 }
-
-// Finds a listed path that has another below it. No catalog lists a folder, so it would be called
-// an orphan, however many cataloged files it held.
-pub fn Storage.listed_folder(self) -> Place? {
-  claim match result {
-    some(folder) => @files.has(folder) and any file, _ in @files { file.is_below(folder) }
-    none => every file, _ in @files { @has_nothing_above(file) }
-  }
-
-  var folders = Set<Place>()
-  for file, _ in @files {
-    invariant every seen in folders { not @files.has(seen) and @has_nothing_above(seen) }
-    invariant every done, _ in @files { _rest.has(done) or @has_nothing_above(done) }
-
-    spec earlier = folders
-    var folder = copy file
-    while folder.path.parent() is some(parent) {
-      invariant folder == file or file.is_below(folder)
-      invariant every other, _ in @files { file.is_below(other) == folder.is_below(other) }
-      invariant every seen in folders {
-        earlier.has(seen)
-          or (file.is_below(seen)
-            and not @files.has(seen)
-            and Text(seen.path).size >= Text(folder.path).size)
-      }
-
-      folder.path = parent
-      if not folders.add(folder) { break }
-      if @files.has(folder) { return folder }
-    }
-  }
-
-  none
-}
-
-pub spec fn Storage.has_nothing_above(self, place: Place) -> Bool {
-  every file, _ in @files { not place.is_below(file) }
-}

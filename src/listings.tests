@@ -1,4 +1,4 @@
-import ./grid { place, storage_of }
+import ./grid { place }
 
 fn parse_at_cern(line: Str) -> Entry { parse_line(line, "CERN", Sites.parse(grid.rules_json)) }
 
@@ -22,14 +22,4 @@ test "values don't excuse a bad path" {
 
 test "a line that isn't a file of this site is refused" {
   expect parse_at_cern(each("./a", "/eos/a/", "/eos", "/pnfs/a", "/eos/a\t10")) fails BadLine { .. }
-}
-
-test "a folder among the files is found, wherever it comes" {
-  var files: List<Text> = ["CERN /eos/a/b/c", "CERN /eos/a/d", "CERN /eos/a"]
-  if each(false, true) { files.reverse() }
-  expect storage_of(["CERN"], files).listed_folder() == place("CERN /eos/a")
-}
-
-test "a similar name, or the same one at another site, isn't a folder" {
-  expect storage_of(["A", "B"], ["A /a", "A /ab/c", "B /a/b"]).listed_folder() is none
 }

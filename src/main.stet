@@ -8,6 +8,7 @@ import printf
 import system
 import ./catalogs { Catalog }
 import ./inputs { BadInput }
+import ./listed_folders
 import ./paths { Place }
 import ./report { Tally }
 import ./snapshots { Snapshots }
@@ -93,7 +94,7 @@ fn read_snapshots(options: Options) -> Snapshots {
   inputs.refuse_missing_site(options.after, after, needed)
 
   snapshots = Snapshots { before, storage, after, rule_folders: sites.folders() }
-  if (snapshots.storage.listed_folder() else snapshots.unentered_folder()) is some(folder) {
+  if listed_folders.find(snapshots) is some(folder) {
     fail BadInput { message: "the listing for {folder.site} has a folder in it: {folder.path}" }
   }
 

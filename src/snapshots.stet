@@ -190,64 +190,15 @@ fn Snapshots.strays(self) -> List<Place> {
   })
 }
 
-fn Snapshots.is_cataloged(self, place: Place) -> Bool {
+pub fn Snapshots.is_cataloged(self, place: Place) -> Bool {
   claim result == any name: Text { @before.lists(name, place) or @after.lists(name, place) }
 
   @before.has_file_at(place) or @after.has_file_at(place)
 }
 
-// Finds a listed path that neither catalog lists, but that has a cataloged file below it. That's a
-// folder or a link which the listing didn't enter, and it mustn't be taken for an orphan.
-pub fn Snapshots.unentered_folder(self) -> Place? {
-  claim match result {
-    some(folder) => @is_stray(folder)
-      and any file: Place { @is_missing(file) and file.is_below(folder) }
-    none => every file: Place, folder: Place {
-      if @is_missing(file) and @is_stray(folder) { not file.is_below(folder) }
-    }
-  }
-
-  strays = Set.of(@strays())
-  @stray_above(@before, strays) else @stray_above(@after, strays)
-}
-
-spec fn Snapshots.is_stray(self, place: Place) -> Bool {
+// A stray is a stored file that neither catalog is known to list.
+pub spec fn Snapshots.is_stray(self, place: Place) -> Bool {
   @storage.files.has(place) and not @before.names.has(place) and not @after.names.has(place)
-}
-
-spec fn Snapshots.is_missing(self, place: Place) -> Bool {
-  (@before.names.has(place) or @after.names.has(place)) and @is_absent(place)
-}
-
-spec fn Snapshots.is_absent(self, place: Place) -> Bool {
-  @storage.listed_sites.has(place.site) and not @storage.files.has(place)
-}
-
-fn Snapshots.stray_above(self, catalog: Catalog, strays: Set<Place>) -> Place? {
-  claim match result {
-    some(folder) => strays.has(folder)
-      and any file, _ in catalog.names { @is_absent(file) and file.is_below(folder) }
-    none => every file, _ in catalog.names {
-      if @is_absent(file) {
-        every stray in strays { not file.is_below(stray) }
-      }
-    }
-  }
-
-  for place, _ in catalog.names {
-    // `Storage.listed_folder` covers what's above the files that storage has.
-    if not @storage.listed_sites.has(place.site) or @storage.files.has(place) { continue }
-
-    var folder = copy place
-    while folder.path.parent() is some(parent) {
-      invariant every stray in strays { place.is_below(stray) == folder.is_below(stray) }
-
-      folder.path = parent
-      if strays.has(folder) { return folder }
-    }
-  }
-
-  none
 }
 
 pub fn Snapshots.is_doubted(self, site: Text) -> Bool {
