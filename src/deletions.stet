@@ -2,6 +2,7 @@
 import ./catalogs { Catalog }
 import ./paths { Place }
 import ./snapshots { Replica, Snapshots }
+import ./strays { Strays, has_cataloged_above, is_orphan }
 
 // A folder comes with all the stored files below it.
 pub type Deletion = file(Place) | folder(Place, files: List<Place>)
@@ -21,11 +22,13 @@ pub spec fn Deletion.removes(self, other: Place) -> Bool {
   }
 }
 
-pub fn suggested(snapshots: Snapshots, group_orphans: Bool) -> List<Deletion> {
+pub fn suggested(judged: Strays, snapshots: Snapshots, group_orphans: Bool) -> List<Deletion> {
+  proved require judged.are_those_of(snapshots)
+
   // Each orphan is there exactly once, and a folder stands where the first of its files would.
-  claim files_of(result) == snapshots.orphans()
+  claim files_of(result) == judged.orphans
   claim every place: Place {
-    files_of(result).count_of(place) == if snapshots.is_orphan(place) { 1 } else { 0 }
+    files_of(result).count_of(place) == if is_orphan(place, snapshots) { 1 } else { 0 }
   }
 
   claim every each in result {
@@ -35,12 +38,12 @@ pub fn suggested(snapshots: Snapshots, group_orphans: Bool) -> List<Deletion> {
   claim every each in result { is_harmless(each, snapshots) }
   claim every each in result { spares_moved_files(each, snapshots) }
 
-  orphans = snapshots.orphans()
+  orphans = judged.orphans
   proof paths.each_is_there_once(orphans)
 
   if not group_orphans { return orphans.map(place => :file(place)) }
 
-  needed = needed_folders(snapshots)
+  needed = needed_folders(judged, snapshots)
   deletions = grouped(orphans, needed)
   prove every each in deletions {
     is_highest(each, snapshots) and is_harmless(each, snapshots)
@@ -59,7 +62,7 @@ pub spec fn is_harmless(deletion: Deletion, snapshots: Snapshots) -> Bool {
   every place: Place {
     deletion.files().has(place) == (snapshots.storage.files.has(place) and deletion.removes(place))
       and if deletion.removes(place) {
-        not is_cataloged(place, snapshots) and not snapshots.has_cataloged_above(place)
+        not is_cataloged(place, snapshots) and not has_cataloged_above(place, snapshots)
       }
   }
 }
@@ -95,9 +98,7 @@ spec fn can_group(folder: Place, snapshots: Snapshots) -> Bool {
   files = snapshots.storage.files
   (any one, _ in files {
     one.is_below(folder) and any other, _ in files { other != one and other.is_below(folder) }
-  })
-    and (every file, _ in files { not file.is_below(folder) or snapshots.is_orphan(file) })
-    and not is_needed(folder, snapshots)
+  }) and not is_needed(folder, snapshots)
 }
 
 spec fn is_needed(folder: Place, snapshots: Snapshots) -> Bool {
@@ -106,7 +107,7 @@ spec fn is_needed(folder: Place, snapshots: Snapshots) -> Bool {
     or (any place, _ in snapshots.before.names { place.is_below(folder) })
     or (any place, _ in snapshots.after.names { place.is_below(folder) })
     or (any place, _ in snapshots.storage.files {
-      place.is_below(folder) and snapshots.is_lost_name(place.file_name())
+      place.is_below(folder) and not is_orphan(place, snapshots)
     })
 }
 
@@ -197,18 +198,18 @@ proof fn run_is_right(
   snapshots: Snapshots,
 ) {
   require is_run(deletion, orphans, needed)
-  require every place: Place { orphans.has(place) == snapshots.is_orphan(place) }
+  require every place: Place { orphans.has(place) == is_orphan(place, snapshots) }
   require every folder: Place { needed.has(folder) == is_needed(folder, snapshots) }
   claim is_highest(deletion, snapshots)
   claim is_harmless(deletion, snapshots)
 
-  if deletion is :file(place) { orphan_is_not_cataloged(place, snapshots) }
+  if deletion is :file(place) { strays.orphan_is_a_stray(place, snapshots) }
   if deletion is :folder(top, files) {
     prove every place: Place {
       if place.is_below(top) {
         not is_cataloged(place, snapshots)
-          and not snapshots.has_cataloged_above(place)
-          and snapshots.storage.files.has(place) == snapshots.is_orphan(place)
+          and not has_cataloged_above(place, snapshots)
+          and snapshots.storage.files.has(place) == is_orphan(place, snapshots)
       }
     } by {
       can_go(top, files[0], place, snapshots)
@@ -216,26 +217,19 @@ proof fn run_is_right(
   }
 }
 
-proof fn orphan_is_not_cataloged(place: Place, snapshots: Snapshots) {
-  require snapshots.is_orphan(place)
-  claim not is_cataloged(place, snapshots)
-
-  prove not snapshots.before.has_file_at(place) and not snapshots.after.has_file_at(place)
-}
-
 // If an unneeded folder has one orphan, then nothing in it has to be kept.
 proof fn can_go(folder: Place, orphan: Place, place: Place, snapshots: Snapshots) {
-  require not is_needed(folder, snapshots), snapshots.is_orphan(orphan)
+  require not is_needed(folder, snapshots), is_orphan(orphan, snapshots)
   require orphan.is_below(folder), place.is_below(folder)
   claim not is_cataloged(place, snapshots)
-  claim not snapshots.has_cataloged_above(place)
-  claim snapshots.storage.files.has(place) == snapshots.is_orphan(place)
+  claim not has_cataloged_above(place, snapshots)
+  claim snapshots.storage.files.has(place) == is_orphan(place, snapshots)
 }
 
-// Returns the folders that the rules name, and all those above them, above a stored file that has a
-// lost copy's name, or above a cataloged path. That path needn't be in a listing, since its file
-// may have arrived later.
-fn needed_folders(snapshots: Snapshots) -> Set<Place> {
+// Returns the folders that the rules name, and all those above them, above a stray that's kept, or
+// above a cataloged path. That path needn't be in a listing, since its file may have arrived later.
+fn needed_folders(judged: Strays, snapshots: Snapshots) -> Set<Place> {
+  proved require judged.are_those_of(snapshots)
   claim every folder: Place { result.has(folder) == is_needed(folder, snapshots) }
   claim is_closed(result)
 
@@ -254,9 +248,18 @@ fn needed_folders(snapshots: Snapshots) -> Set<Place> {
 
   add_cataloged(snapshots.before, edit needed)
   add_cataloged(snapshots.after, edit needed)
-  lost_names = snapshots.lost_names()
-  for file, _ in snapshots.storage.files {
-    if lost_names.has(file.file_name()) { add_folders_above(file, edit needed) }
+  for file in judged.unmatched { add_folders_above(file.place, edit needed) }
+  prove every place: Place {
+    (any file in judged.unmatched { file.place == place })
+      == (snapshots.is_stray(place) and not is_orphan(place, snapshots))
+  } by {
+    judged.keep_all_but_orphans(place, snapshots)
+  }
+
+  prove every place: Place {
+    if is_orphan(place, snapshots) { not is_cataloged(place, snapshots) }
+  } by {
+    strays.orphan_is_a_stray(place, snapshots)
   }
 
   needed

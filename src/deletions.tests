@@ -9,7 +9,7 @@ fn groups(before: [Text], files: [Text], after: [Text]) -> List<Text> {
     rule_folders: rule_folders(),
   }
 
-  suggested(snapshots, true).map(deletion => match deletion {
+  suggested(strays.judge(snapshots), snapshots, true).map(deletion => match deletion {
     :file(place) => "{place.path}"
     :folder(place, below) => "{place.path}/ {below.size}"
   })

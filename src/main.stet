@@ -12,6 +12,7 @@ import ./listed_folders
 import ./paths { Place }
 import ./report { Tally }
 import ./snapshots { Snapshots }
+import ./strays
 
 type Listings = List<(Text, cli.File)> where it.size > 0, "give one for at least one site"
 
@@ -62,7 +63,7 @@ fn read_snapshots(options: Options) -> Snapshots {
   // Deleting a folder would take its files with it, so no orphan has a known file below it.
   claim if succeeds {
     every orphan: Place, file: Place {
-      if result.is_orphan(orphan) and file.is_below(orphan) {
+      if strays.is_orphan(orphan, result) and file.is_below(orphan) {
         not result.storage.files.has(file)
           and not result.before.names.has(file)
           and not result.after.names.has(file)
@@ -96,6 +97,12 @@ fn read_snapshots(options: Options) -> Snapshots {
   snapshots = Snapshots { before, storage, after, rule_folders: sites.folders() }
   if listed_folders.find(snapshots) is some(folder) {
     fail BadInput { message: "the listing for {folder.site} has a folder in it: {folder.path}" }
+  }
+
+  prove every place: Place {
+    if strays.is_orphan(place, snapshots) { snapshots.is_stray(place) }
+  } by {
+    strays.orphan_is_a_stray(place, snapshots)
   }
 
   snapshots

@@ -6,7 +6,8 @@ import ./contents { Contents, mismatch }
 import ./deletions { Deletion }
 import ./losses { Loss }
 import ./paths { Place }
-import ./snapshots { Replica, Snapshots, Unmatched }
+import ./snapshots { Replica, Snapshots }
+import ./strays { Unmatched, is_orphan }
 
 // The report has them in this order, except that lost and damaged copies are ranked together.
 pub table Kind  | label: Str      | needs_attention: Bool {
@@ -62,7 +63,10 @@ spec fn field(text: Str) -> [u8] { printf.replace_control_chars(text).bytes }
 // All that the report says, in order. Only claims and tests call this, and `print` has to match it.
 pub fn findings(snapshots: Snapshots, group_orphans: Bool) -> List<Finding> {
   claim if not group_orphans { have_the_orphans(result, snapshots) }
-  claim have_the_deletions(result, deletions.suggested(snapshots, group_orphans))
+  claim have_the_deletions(
+    result,
+    deletions.suggested(strays.judge(snapshots), snapshots, group_orphans),
+  )
   claim have_the_losses(result, snapshots)
   claim have_the_uninterpreted(result, snapshots.before)
   claim have_the_uninterpreted(result, snapshots.after)
@@ -71,14 +75,17 @@ pub fn findings(snapshots: Snapshots, group_orphans: Bool) -> List<Finding> {
   claim every at, each in result {
     start = losses.worst_first(snapshots).size
     (each.kind == :orphan)
-      == (start <= at < start + deletions.suggested(snapshots, group_orphans).size)
+      == (start
+        <= at
+        < start + deletions.suggested(strays.judge(snapshots), snapshots, group_orphans).size)
   }
 
   // The losses lead, in their proved order. The proof of `print` needs the rest of the order too.
   claim result
     == losses.worst_first(snapshots).map(lost)
-      + deletions.suggested(snapshots, group_orphans).map(each => orphan(each, snapshots))
-      + snapshots.unmatched().map(unmatched)
+      + deletions.suggested(strays.judge(snapshots), snapshots, group_orphans)
+        .map(each => orphan(each, snapshots))
+      + strays.judge(snapshots).unmatched.map(unmatched)
       + snapshots.before.uninterpreted.map(entry => set_aside(entry, "before"))
       + snapshots.after.uninterpreted.map(entry => set_aside(entry, "after"))
       + snapshots.arriving().map(replica => in_transit(replica, "arriving", snapshots))
@@ -86,9 +93,10 @@ pub fn findings(snapshots: Snapshots, group_orphans: Bool) -> List<Finding> {
       + snapshots.copies_that_are(:changing)
         .map(replica => in_transit(replica, "changing", snapshots))
 
+  judged = strays.judge(snapshots)
   all = losses.worst_first(snapshots).map(lost)
-    + deletions.suggested(snapshots, group_orphans).map(each => orphan(each, snapshots))
-    + snapshots.unmatched().map(unmatched)
+    + deletions.suggested(judged, snapshots, group_orphans).map(each => orphan(each, snapshots))
+    + judged.unmatched.map(unmatched)
     + snapshots.before.uninterpreted.map(entry => set_aside(entry, "before"))
     + snapshots.after.uninterpreted.map(entry => set_aside(entry, "after"))
     + snapshots.arriving().map(replica => in_transit(replica, "arriving", snapshots))
@@ -98,14 +106,14 @@ pub fn findings(snapshots: Snapshots, group_orphans: Bool) -> List<Finding> {
 
   // These steps say where each line stands, which the prover is slow to find.
   spec worst = losses.worst_first(snapshots)
-  spec suggested = deletions.suggested(snapshots, group_orphans)
+  spec suggested = deletions.suggested(judged, snapshots, group_orphans)
   prove every i, loss in worst { all[i] == lost(loss) }
   prove every i, deletion in suggested { all[worst.size + i].suggests(deletion) }
   prove every i in worst.size + suggested.size..all.size {
     all[i].kind is :unmatched | :uninterpreted | :in_transit
   }
 
-  spec start = worst.size + suggested.size + snapshots.unmatched().size
+  spec start = worst.size + suggested.size + judged.unmatched.size
   prove every i, entry in snapshots.before.uninterpreted {
     all[start + i] == set_aside(entry, "before")
   }
@@ -121,13 +129,15 @@ pub fn findings(snapshots: Snapshots, group_orphans: Bool) -> List<Finding> {
 // They suggest deleting the orphans, and nothing else.
 spec fn have_the_orphans(all: [Finding], snapshots: Snapshots) -> Bool {
   (every place: Place {
-    if snapshots.is_orphan(place) {
+    if is_orphan(place, snapshots) {
       any each in all { each.is_about(:orphan, place) }
     }
   })
     and every each in all {
       if each.kind == :orphan {
-        any place: Place { snapshots.is_orphan(place) and each.is_about(:orphan, place) }
+        any place: Place {
+          is_orphan(place, snapshots) and each.is_about(:orphan, place)
+        }
       }
     }
 }
@@ -196,13 +206,14 @@ pub fn print(snapshots: Snapshots, group_orphans: Bool) -> Tally {
   var tally = Tally.new()
   print_each(losses.worst_first(snapshots), lost, edit tally)
   prove io.printed() == lines_of(tally.findings)
+  judged = strays.judge(snapshots)
   print_each(
-    deletions.suggested(snapshots, group_orphans),
+    deletions.suggested(judged, snapshots, group_orphans),
     each => orphan(each, snapshots),
     edit tally,
   )
   prove io.printed() == lines_of(tally.findings)
-  print_each(snapshots.unmatched(), unmatched, edit tally)
+  print_each(judged.unmatched, unmatched, edit tally)
   prove io.printed() == lines_of(tally.findings)
   print_each(snapshots.before.uninterpreted, entry => set_aside(entry, "before"), edit tally)
   prove io.printed() == lines_of(tally.findings)
@@ -370,12 +381,13 @@ pub fn Tally.needs_attention(self) -> Bool {
 // Returns a line for each listed site.
 pub fn Tally.summary(self, snapshots: Snapshots) -> List<Text> {
   not_compared = snapshots.not_compared()
+  doubted_sites = snapshots.doubted_sites()
   snapshots.storage.listed_sites.keys().sorted().map(site => {
     counts = Kind.all.map(kind => "{@counts.get((site, kind)) else 0} {kind.label}").join(", ")
     var line = "{site}: {counts}"
     if not_compared.get(site) is some(count) { line.add("; {count} not compared") }
     if @orphan_bytes.get(site) is some(total) { line.add("; known orphan bytes: {total}") }
-    if snapshots.is_doubted(site) {
+    if doubted_sites.has(site) {
       line.add("; no deletions are suggested, since an uninterpreted address may be here")
     }
 

@@ -1,10 +1,9 @@
-// Compares storage with the catalogs that were taken before and after it was listed.
-import ./catalogs { Catalog, Row }
+// Judges each cataloged copy, by comparing storage with the catalogs that were taken before and
+// after it was listed.
+import ./catalogs { Catalog }
 import ./contents { Readings, Verdict }
 import ./listings { Storage }
-import ./paths { FileName, Place }
-import ./sites { Sites }
-import ./urls { Parts }
+import ./paths { Place }
 
 pub data Snapshots {
   before: Catalog,
@@ -17,13 +16,24 @@ pub data Snapshots {
 pub data Replica { place: Place, name: Text }
 pub Replica is Ordered
 
-// A stored file that would be an orphan, with the first reason that there is to keep it.
-pub data Unmatched { place: Place, reason: Reason }
+pub fn Snapshots.is_cataloged(self, place: Place) -> Bool {
+  claim result == any name: Text { @before.lists(name, place) or @after.lists(name, place) }
 
-pub table Reason | message: Str {
-  doubted_site   | "an uninterpreted address may name it"
-  in_dataset     | "a catalog lists a folder above it"
-  lost_name      | "a lost copy has the same file name"
+  @before.has_file_at(place) or @after.has_file_at(place)
+}
+
+// A stray is a stored file that neither catalog is known to list.
+pub spec fn Snapshots.is_stray(self, place: Place) -> Bool {
+  @storage.files.has(place) and not @before.names.has(place) and not @after.names.has(place)
+}
+
+// Returns the sites where an uninterpreted address of either catalog may have its file.
+pub fn Snapshots.doubted_sites(self) -> Set<Text> {
+  claim every site: Text {
+    result.has(site) == (@before.doubted_sites.has(site) or @after.doubted_sites.has(site))
+  }
+
+  @before.doubted_sites.union(@after.doubted_sites)
 }
 
 pub spec fn Snapshots.is_lost(self, replica: Replica) -> Bool {
@@ -39,27 +49,6 @@ pub spec fn Snapshots.has_verdict(self, replica: Replica, verdict: Verdict) -> B
 
 pub spec fn Snapshots.is_lost_or_damaged(self, replica: Replica) -> Bool {
   @is_lost(replica) or @has_verdict(replica, :damaged)
-}
-
-pub spec fn Snapshots.is_orphan(self, place: Place) -> Bool {
-  @storage.files.has(place)
-    and (every name: Text {
-      not @before.lists(name, place) and not @after.lists(name, place)
-    })
-    and not @before.doubted_sites.has(place.site)
-    and not @after.doubted_sites.has(place.site)
-    and not @has_cataloged_above(place)
-    and not @is_lost_name(place.file_name())
-}
-
-pub spec fn Snapshots.is_lost_name(self, file_name: FileName) -> Bool {
-  any replica: Replica { @is_lost(replica) and replica.place.file_name() == file_name }
-}
-
-pub spec fn Snapshots.has_cataloged_above(self, place: Place) -> Bool {
-  any folder: Place {
-    (@before.names.has(folder) or @after.names.has(folder)) and place.is_below(folder)
-  }
 }
 
 pub fn Snapshots.lost(self) -> Set<Replica> {
@@ -88,27 +77,6 @@ pub fn Snapshots.lost(self) -> Set<Replica> {
   }
 
   lost
-}
-
-// A lost copy may only have been moved, and then a stray that has its file name is all that's left.
-pub fn Snapshots.lost_names(self) -> Set<FileName> {
-  claim every file_name: FileName { result.has(file_name) == @is_lost_name(file_name) }
-
-  // Going by `lost` would take seconds longer when most files are lost.
-  var found = Set<FileName>()
-  for place, names in @before.names {
-    invariant every file_name in found { @is_lost_name(file_name) }
-    invariant every replica: Replica {
-      if @is_lost(replica) {
-        _rest.has(replica.place) or found.has(replica.place.file_name())
-      }
-    }
-
-    if not @storage.listed_sites.has(place.site) or @storage.files.has(place) { continue }
-    if names.any((name, _) => @after.lists(name, place)) { found.add(place.file_name()) }
-  }
-
-  found
 }
 
 // Returns none unless both catalogs list this copy, and a listing shows it.
@@ -175,171 +143,6 @@ pub fn Snapshots.not_compared(self) -> Map<Text, Int> {
   }
 
   counts
-}
-
-// Returns the stored files that neither catalog is known to list.
-fn Snapshots.strays(self) -> List<Place> {
-  claim every place: Place {
-    result.count_of(place) == if @is_stray(place) { 1 } else { 0 }
-  }
-
-  @storage.files.filter_map((place, _) => if @is_cataloged(place) {
-    none
-  } else {
-    some(copy place)
-  })
-}
-
-pub fn Snapshots.is_cataloged(self, place: Place) -> Bool {
-  claim result == any name: Text { @before.lists(name, place) or @after.lists(name, place) }
-
-  @before.has_file_at(place) or @after.has_file_at(place)
-}
-
-// A stray is a stored file that neither catalog is known to list.
-pub spec fn Snapshots.is_stray(self, place: Place) -> Bool {
-  @storage.files.has(place) and not @before.names.has(place) and not @after.names.has(place)
-}
-
-pub fn Snapshots.is_doubted(self, site: Text) -> Bool {
-  // The claims on `orphans` and `unmatched` rest on this one.
-  claim result == (@before.doubted_sites.has(site) or @after.doubted_sites.has(site))
-
-  @before.doubted_sites.has(site) or @after.doubted_sites.has(site)
-}
-
-// A dataset may be registered as one folder, which then stands for all the files below it.
-fn Snapshots.in_datasets(self, files: [Place]) -> Set<Place> {
-  claim every file: Place {
-    result.has(file) == (files.has(file) and @has_cataloged_above(file))
-  }
-
-  var found = Set<Place>(), known = Map<Place, Bool>()
-  for file in files {
-    if @is_in_dataset(file, edit known) { found.add(file) }
-  }
-
-  found
-}
-
-// `known` has the answer for each folder that's been passed, so files that share a deep folder
-// don't each walk to the top.
-fn Snapshots.is_in_dataset(self, file: Place, edit known: Map<Place, Bool>) -> Bool {
-  proved require @are_settled(known)
-  claim result == @has_cataloged_above(file)
-  claim @are_settled(known)
-
-  var folder = copy file, passed = List<Place>(), answer = false
-  while folder.path.parent() is some(parent) {
-    decreases Text(folder.path).size
-    invariant @has_cataloged_above(folder) == @has_cataloged_above(file)
-    invariant every each in passed { @has_cataloged_above(each) == @has_cataloged_above(file) }
-
-    folder.path = parent
-    answer = @is_cataloged(folder) or known.get(folder) == some(true)
-    if answer or known.has(folder) { break }
-    passed.push(folder)
-  }
-
-  for each in take passed { known[each] = answer }
-  answer
-}
-
-spec fn Snapshots.are_settled(self, known: Map<Place, Bool>) -> Bool {
-  every folder, answer in known { answer == @has_cataloged_above(folder) }
-}
-
-// Returns the files whose deletion is suggested.
-pub fn Snapshots.orphans(self) -> List<Place> {
-  claim every place: Place { result.has(place) == @is_orphan(place) }
-  claim paths.are_ascending(result)
-
-  // Deleting an orphan never takes a copy, or a part of one, from any file or dataset, even one
-  // that's only just arrived.
-  claim every place in result {
-    every name: Text, listed: Place {
-      if @before.lists(name, listed) or @after.lists(name, listed) {
-        place != listed and not place.is_below(listed)
-      }
-    }
-  }
-
-  // Nor is a damaged copy suggested, since it may be all that's left.
-  claim every replica: Replica {
-    if @has_verdict(replica, :damaged) { not result.has(replica.place) }
-  }
-
-  // A site with an uninterpreted address gets no deletion suggestions.
-  claim every place in result {
-    (every each in @before.uninterpreted { each.row.site != place.site })
-      and (every each in @after.uninterpreted { each.row.site != place.site })
-  }
-
-  strays = @strays()
-  kept = @in_datasets(strays)
-  lost_names = @lost_names()
-  strays
-    .filter(
-      place => first_reason(
-        @is_doubted(place.site),
-        kept.has(place),
-        lost_names.has(place.file_name()),
-      ) is none
-    )
-    .sorted()
-}
-
-// Nothing at or below the path that a row of either catalog leads to is suggested for deletion. If
-// the row leads nowhere, nor is anything at its site, or at a site whose host is in its address.
-pub proof fn Snapshots.spares(self, row: Row, split: Parts?, sites: Sites, place: Place) {
-  require @before.reflects(row, split, sites) or @after.reflects(row, split, sites)
-  require @is_orphan(place)
-  claim if sites.resolve(row.site, row.address, split) returns path {
-    place.site != row.site or (place.path != path and not place.path.is_below(path))
-  } else {
-    place.site != row.site and not sites.has_host_in(place.site, row.address, split)
-  }
-
-  if sites.resolve(row.site, row.address, split) returns path {
-    listed = Place { site: row.site, path }
-    prove @before.lists(row.name, listed) or @after.lists(row.name, listed)
-    prove not place.is_below(listed)
-  }
-}
-
-pub fn Snapshots.unmatched(self) -> List<Unmatched> {
-  claim every file: Unmatched {
-    result.has(file) == (@is_stray(file.place) and @reason_to_keep(file.place) == some(file.reason))
-  }
-
-  strays = @strays()
-  kept = @in_datasets(strays)
-  lost_names = @lost_names()
-  strays
-    .filter_map(place => {
-      reason = try first_reason(
-        @is_doubted(place.site),
-        kept.has(place),
-        lost_names.has(place.file_name()),
-      )
-      Unmatched { place, reason }
-    })
-    .sorted_by(file => file.place)
-}
-
-spec fn Snapshots.reason_to_keep(self, place: Place) -> Reason? {
-  first_reason(
-    @is_doubted(place.site),
-    @has_cataloged_above(place),
-    @is_lost_name(place.file_name()),
-  )
-}
-
-table first_reason(is_doubted: Bool, is_in_dataset: Bool, has_lost_name: Bool) -> Reason? {
-  true | _    | _    => :doubted_site
-  _    | true | _    => :in_dataset
-  _    | _    | true => :lost_name
-  _    | _    | _    => none
 }
 
 // A copy that's in just one catalog was changing as storage was listed, so it may or may not show.

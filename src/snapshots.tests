@@ -1,4 +1,5 @@
 import ./grid { catalog_of, place, rule_folders, storage_of }
+import ./strays
 
 // Returns everything that's found, given the two catalogs and the files that CERN and RAL list.
 fn verdicts(before: [Text], files: [Text], after: [Text]) -> List<Text> {
@@ -9,9 +10,10 @@ fn verdicts(before: [Text], files: [Text], after: [Text]) -> List<Text> {
     rule_folders: rule_folders(),
   }
 
+  judged = strays.judge(snapshots)
   snapshots.lost().map(replica => "lost {replica.name}")
-    + snapshots.orphans().map(each => "orphan {each.path}")
-    + snapshots.unmatched().map(each => "unmatched {each.place.path}")
+    + judged.orphans.map(each => "orphan {each.path}")
+    + judged.unmatched.map(each => "unmatched {each.place.path}")
     + snapshots.arriving().map(replica => "arriving {replica.name}")
     + snapshots.leaving().map(replica => "leaving {replica.name}")
 }
