@@ -5,13 +5,11 @@ import ./catalogs { Catalog, Conflict, Row }
 import ./contents { Value }
 import ./listings { Storage }
 import ./paths { Place }
+import ./readers { BadInput, CatalogReader, ListingReader }
 import ./sites { Sites }
 import ./urls { Urls }
 
 const rows_per_batch = 4096
-const byte_order_mark = "\u{feff}"
-
-pub data BadInput { message: Text }
 
 // A pipe can be read only once. After that it would pass for an empty catalog or listing.
 pub fn refuse_shared_pipe(files: [cli.File]) {
@@ -35,9 +33,7 @@ pub fn refuse_shared_listing(files: [(Text, cli.File)], sites: Sites) {
     stat = io.stat(file.path()) else continue
 
     (first_site, first_file) = files[first_uses.get_or_insert((stat.device, stat.inode), index)]
-    if site == first_site { continue }
-    var lines = Lines.open(file)
-    if lines.next_path() is not none {
+    if site != first_site and readers.has_a_path(file) {
       fail BadInput { message: "{first_file}: {first_site} and {site} have the same listing" }
     }
   }
@@ -51,8 +47,7 @@ pub fn read_sites(file: cli.File) -> Sites {
 
 pub fn read_catalog(file: cli.File, sites: Sites) -> Catalog {
   // No row is skipped as bad, or left behind in a batch.
-  claim after Lines.next_row(_) returned some(line) { Row.parse(_, line) called }
-  claim if succeeds { last Lines.next_row(_) returned none }
+  claim if succeeds { last CatalogReader.next_row(_) returned none }
   claim if succeeds { Row.parse never failed }
   claim if succeeds {
     every Row.parse(_, _) returned row { result.accounts_for(row) }
@@ -73,8 +68,8 @@ pub fn read_catalog(file: cli.File, sites: Sites) -> Catalog {
     }
   }
 
-  var catalog = Catalog.new(), batch = List<Row>(), lines = Lines.open(file)
-  while lines.next_row() is some(line) {
+  var catalog = Catalog.new(), batch = List<Row>(), reader = CatalogReader.open(file)
+  while reader.next_row() is some(next) {
     // A batch has only rows that were read, so adding it makes up no site.
     invariant every row in batch { was_parsed(row) }
     invariant every Row.parse(_, _) returned row { catalog.accounts_for(row) or batch.has(row) }
@@ -88,9 +83,7 @@ pub fn read_catalog(file: cli.File, sites: Sites) -> Catalog {
       }
     }
 
-    row = Row.parse(lines.line_number, line) catch e { fail lines.refusal(e.message) }
-    lines.refuse_mixed_fields(line)
-    batch.push(row)
+    batch.push(next)
     if batch.size == rows_per_batch {
       catalog.add_rows(batch, sites) catch conflict { fail disagreement(file, conflict) }
       batch.clear()
@@ -136,7 +129,6 @@ fn nothing_for(site: Str, file: cli.File, what: Str) -> BadInput {
 // Each listing comes with the name of its site. A site's listing may be in several files.
 pub fn read_storage(files: [(Text, cli.File)], may_be_empty: [Text], sites: Sites) -> Storage {
   // Storage has just the sites that were listed, and just the paths and values of their lines.
-  claim after Lines.next_path(_) returned some(line) { listings.parse_line(line, _, _) called }
   claim if succeeds { listings.parse_line never failed }
   claim if succeeds {
     every site: Text {
@@ -168,17 +160,20 @@ pub fn read_storage(files: [(Text, cli.File)], may_be_empty: [Text], sites: Site
   }
 
   var storage = Storage {}
-  for (site, file) in files {
+  for at, (site, file) in files {
+    invariant every each in files[..at] { may_be_empty.has(each.0) or gave_path(each.1) }
+
     if not sites.has(site) {
       fail BadInput { message: "the rules have no site named {site}" }
     }
 
     storage.listed_sites.add(site)
-    var lines = Lines.open(file), has_path = false
-    while lines.next_path() is some(line) {
-      entry = listings.parse_line(line, site, sites) catch e { fail lines.refusal(e.message) }
-      lines.refuse_mixed_fields(line)
-      storage.add(entry) catch e { fail lines.refusal(e.message) }
+    var reader = ListingReader.open(file), has_path = false
+    while reader.next_entry(site, sites) is some(entry) {
+      invariant reader.reads(file)
+      invariant if has_path { gave_path(file) }
+
+      storage.add(entry) catch e { fail reader.refusal(e.message) }
       has_path = true
     }
 
@@ -189,74 +184,7 @@ pub fn read_storage(files: [(Text, cli.File)], may_be_empty: [Text], sites: Site
 }
 
 spec fn gave_path(file: cli.File) -> Bool {
-  any Lines.next_path(lines) returned line { identical(lines.file, file) and line is not none }
-}
-
-type Lines {
-  file: cli.File,
-  reader: io.Reader,
-  line_number: Int = 0,
-  has_cr_lf: Bool? = none,  // A listing's first path settles this.
-  tab_count: Int? = none,   // The first row or path settles this.
-}
-
-fn Lines.open(file: cli.File) -> Lines { Lines { file, reader: io.reader(file.path()) } }
-
-// Returns a catalog's next line that isn't empty. A catalog may be joined from parts that each
-// begin with a byte-order mark, and some of them may have nothing else.
-fn Lines.next_row(edit self) -> Text? {
-  loop {
-    text = try @next_whole()
-    var line = text.trim_suffix("\r")
-    while line.strip_prefix(byte_order_mark) is some(rest) { line = rest }
-    if not line.is_empty() { return line }
+  any ListingReader.next_entry(reader, _, _) returned entry {
+    reader.reads(file) and entry is not none
   }
-}
-
-// Returns a listing's next path. `find` prints a name as it is, so a stray CR or LF may be the end
-// of one, and dropping it would take that file for another.
-fn Lines.next_path(edit self) -> Text? {
-  loop {
-    text = try @next_whole()
-    line = text.trim_suffix("\r")
-    if line.is_empty() {
-      if @has_cr_lf is none { continue }
-      fail @refusal("it's empty, so the name above it may end in a line break")
-    }
-
-    if @has_cr_lf is some(has_cr_lf) and has_cr_lf != text.ends_with("\r") {
-      fail @refusal("only some lines end in CR LF, so a name may end in a CR")
-    }
-
-    @has_cr_lf = text.ends_with("\r")
-    return line
-  }
-}
-
-// Returns the text up to the next LF. A dump that was cut short makes files look lost or orphaned,
-// so the last line has to be whole. `Reader.read_line` doesn't say if it was.
-fn Lines.next_whole(edit self) -> Text? {
-  start = @reader.position()
-  bytes = try @reader.read_until('\n')
-  @line_number += 1
-  if @reader.position() - start == bytes.size {
-    fail @refusal("it has no line ending, so the file may be cut short")
-  }
-
-  text = bytes.utf8() else fail @refusal("it isn't UTF-8")
-  if @line_number == 1 { text.trim_prefix(byte_order_mark) } else { text }
-}
-
-// A stored name may hold tabs, so among bare paths it could pass for another file and its values.
-fn Lines.refuse_mixed_fields(edit self, line: Str) {
-  tab_count = line.count("\t")
-  if @tab_count is some(settled) and settled != tab_count {
-    fail @refusal("only some lines have a size and a checksum")
-  }
-
-  @tab_count = tab_count
-}
-
-fn Lines.refusal(self, message: Str) -> BadInput {
-  BadInput { message: "{@file}: line {@line_number}: {message}" }
 }

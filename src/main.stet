@@ -7,9 +7,10 @@ import io
 import printf
 import system
 import ./catalogs { Catalog }
-import ./inputs { BadInput }
+import ./inputs
 import ./listed_folders
 import ./paths { Place }
+import ./readers { BadInput }
 import ./report { Tally }
 import ./snapshots { Snapshots }
 import ./strays
