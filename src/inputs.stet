@@ -1,15 +1,33 @@
-// Reads the rules, the catalogs and the listings from their files.
+// Reads the rules, the catalogs and the listings from their files, and refuses those that can't be
+// trusted.
 import cli
 import io
 import ./catalogs { Catalog, Conflict, Row }
 import ./contents { Value }
+import ./listed_folders
 import ./listings { Storage }
 import ./paths { Place }
 import ./readers { BadInput, CatalogReader, ListingReader }
 import ./sites { Sites }
+import ./snapshots { Snapshots }
 import ./urls { Urls }
 
 const rows_per_batch = 4096
+
+// With only one catalog, every transfer in progress would be called lost or an orphan.
+pub fn refuse_one_catalog(before: cli.File, after: cli.File) {
+  if io.is_same_file(before.path(), after.path()) {
+    fail BadInput { message: "--before and --after are the same file" }
+  }
+}
+
+pub fn refuse_unlisted_site(may_be_empty: [Text], files: [(Text, cli.File)]) {
+  for site in may_be_empty {
+    if not files.any(((listed, _)) => listed == site) {
+      fail BadInput { message: "--allow-empty names {site}, which has no --listing" }
+    }
+  }
+}
 
 // A pipe can be read only once. After that it would pass for an empty catalog or listing.
 pub fn refuse_shared_pipe(files: [cli.File]) {
@@ -111,21 +129,6 @@ spec fn is_taken_in(row: Row, catalog: Catalog, sites: Sites) -> Bool {
   }
 }
 
-pub fn refuse_missing_site(file: cli.File, catalog: Catalog, needed: Set<Text>) {
-  claim succeeds == every site in needed { catalog.has_row_for(site) }
-
-  named = catalog.named_sites()
-  for site in needed {
-    if not named.has(site) { fail nothing_for(site, file, "row") }
-  }
-}
-
-// A dump that failed leaves an empty file, which would make files look lost or orphaned.
-fn nothing_for(site: Str, file: cli.File, what: Str) -> BadInput {
-  advice = "If that site really is new, retired or wiped, give --allow-empty {site}"
-  BadInput { message: "{file}: it has no {what} for {site}. {advice}" }
-}
-
 // Each listing comes with the name of its site. A site's listing may be in several files.
 pub fn read_storage(files: [(Text, cli.File)], may_be_empty: [Text], sites: Sites) -> Storage {
   // Storage has just the sites that were listed, and just the paths and values of their lines.
@@ -186,5 +189,26 @@ pub fn read_storage(files: [(Text, cli.File)], may_be_empty: [Text], sites: Site
 spec fn gave_path(file: cli.File) -> Bool {
   any ListingReader.next_entry(reader, _, _) returned entry {
     reader.reads(file) and entry is not none
+  }
+}
+
+pub fn refuse_missing_site(file: cli.File, catalog: Catalog, needed: Set<Text>) {
+  claim succeeds == every site in needed { catalog.has_row_for(site) }
+
+  named = catalog.named_sites()
+  for site in needed {
+    if not named.has(site) { fail nothing_for(site, file, "row") }
+  }
+}
+
+// A dump that failed leaves an empty file, which would make files look lost or orphaned.
+fn nothing_for(site: Str, file: cli.File, what: Str) -> BadInput {
+  advice = "If that site really is new, retired or wiped, give --allow-empty {site}"
+  BadInput { message: "{file}: it has no {what} for {site}. {advice}" }
+}
+
+pub fn refuse_listed_folder(snapshots: Snapshots) {
+  if listed_folders.find(snapshots) is some(folder) {
+    fail BadInput { message: "the listing for {folder.site} has a folder in it: {folder.path}" }
   }
 }

@@ -8,7 +8,6 @@ import printf
 import system
 import ./catalogs { Catalog }
 import ./inputs
-import ./listed_folders
 import ./paths { Place }
 import ./readers { BadInput }
 import ./report { Tally }
@@ -72,17 +71,8 @@ fn read_snapshots(options: Options) -> Snapshots {
     }
   }
 
-  // With only one catalog, every transfer in progress would be called lost or an orphan.
-  if io.is_same_file(options.before.path(), options.after.path()) {
-    fail BadInput { message: "--before and --after are the same file" }
-  }
-
-  for site in options.may_be_empty {
-    if not options.listings.any(((listed, _)) => listed == site) {
-      fail BadInput { message: "--allow-empty names {site}, which has no --listing" }
-    }
-  }
-
+  inputs.refuse_one_catalog(options.before, options.after)
+  inputs.refuse_unlisted_site(options.may_be_empty, options.listings)
   listing_files = options.listings.map(((_, file)) => copy file)
   inputs.refuse_shared_pipe([options.rules, options.before, options.after] + listing_files)
 
@@ -96,10 +86,7 @@ fn read_snapshots(options: Options) -> Snapshots {
   inputs.refuse_missing_site(options.after, after, needed)
 
   snapshots = Snapshots { before, storage, after, rule_folders: sites.folders() }
-  if listed_folders.find(snapshots) is some(folder) {
-    fail BadInput { message: "the listing for {folder.site} has a folder in it: {folder.path}" }
-  }
-
+  inputs.refuse_listed_folder(snapshots)
   prove every place: Place {
     if strays.is_orphan(place, snapshots) { snapshots.is_stray(place) }
   } by {
