@@ -1,5 +1,4 @@
 // Works out what an address means in its protocol, or why that can't be known for sure.
-import unicode
 import ./paths { Flaw, StoragePath }
 import ./urls { Parts }
 
@@ -61,79 +60,6 @@ pub fn Problem.message(self) -> Text {
 
 // Names are the same host with or without a final dot.
 pub fn host_of(parts: Parts) -> Str { parts.host.trim_suffix(".") }
-
-// Returns the forms of the address that `mentions_host` searches. Each proxy that it went through
-// may have escaped it again, but any `%` may also be just that, so it's read in several ways.
-pub fn readings(address: [u8]) -> List<List<u8>> {
-  claim result.has(address.lower_ascii())
-  claim if address.percent_decode() is some(decoded) { result.has(decoded.lower_ascii()) }
-
-  var texts: List<List<u8>> = [address.lower_ascii()]
-  if address.percent_decode() is some(decoded) { texts.push_unique(decoded.lower_ascii()) }
-  texts.push_unique(without_escapes(address).lower_ascii())
-
-  // The unfolded ones stay, since a ß beside a host ends its label, and an ss doesn't.
-  for text in texts.filter(each => not each.is_ascii()) {
-    texts.push_unique(fold_case(text.utf8_lossy()).into_bytes())
-  }
-
-  texts
-}
-
-// Gives one text for every case of a word. Unicode's folding alone would keep the Turkish ı apart
-// from its capital I, and i from İ.
-pub fn fold_case(text: Str) -> Text {
-  unicode.fold_full(text).replace("ı", "i").replace("i\u{307}", "i")
-}
-
-// Decodes until no escape is left, and keeps any `%` that doesn't begin one.
-fn without_escapes(text: [u8]) -> List<u8> {
-  claim never panics
-  claim terminates
-  claim result.size <= text.size
-
-  var bytes = List<u8>()
-  for byte in text {
-    bytes.push(byte)
-    while bytes.last_items(3) is ['%', high, low]
-        and high.to_digit(16) is some(sixteens)
-        and low.to_digit(16) is some(ones) {
-      decreases bytes.size
-
-      bytes.truncate(bytes.size - 3)
-      bytes.push(u8(16 * sixteens + ones))
-    }
-  }
-
-  bytes
-}
-
-// Looks for a host anywhere in the text, since a damaged address has no place that's sure to be its
-// host, and a proxy's address has two. It compares whole labels, so se.org isn't in base.org.
-pub fn mentions_host(text: [u8], host: Str) -> Bool {
-  claim result == any at in 0..=text.size { is_mention(text, host, at) }
-
-  if not text.contains(host) { return false }  // This is only for speed.
-  for at in 0..=text.size - host.size {
-    if text[at..].starts_with(host)
-        and not is_in_label(text.get(at - 1))
-        and not is_in_label(text.get(at + host.size)) {
-      return true
-    }
-  }
-
-  false
-}
-
-spec fn is_mention(text: [u8], host: [u8], at: Int) -> Bool {
-  appears_at(text, host, at)
-    and (at == 0 or not is_label_byte(text[at - 1]))
-    and (at + host.size == text.size or not is_label_byte(text[at + host.size]))
-}
-
-spec fn is_label_byte(byte: u8) -> Bool { 'a' <= byte <= 'z' or byte.is_digit() or byte == '-' }
-
-fn is_in_label(byte: u8?) -> Bool { byte is some('a'..='z' | '0'..='9' | '-') }
 
 // `split` is what urllib.parse made of the address.
 pub fn locate(address: Str, split: Parts?, ignored_parameters: [Text]) -> Location {

@@ -242,7 +242,8 @@ spec fn Row.is_refused_as(self, entry: Uninterpreted, split: Parts?, sites: Site
 }
 
 pub spec fn Row.doubts(self, site: Text, split: Parts?, sites: Sites) -> Bool {
-  sites.resolve(@site, @address, split) fails and sites.is_suspect(site, @site, @address, split)
+  sites.resolve(@site, @address, split) fails
+    and sites.hosts.is_suspect(site, @site, @address, split)
 }
 
 // What this row means is in the catalog, whatever else is.
@@ -306,7 +307,10 @@ fn Catalog.add_row(edit self, row: Row, split: Parts?, sites: Sites) {
   claim @keeps_all_of(old self)
 
   path = sites.resolve(row.site, row.address, split) catch problem {
-    return @set_aside(Uninterpreted { row, problem }, sites.suspects(row.site, row.address, split))
+    return @set_aside(
+      Uninterpreted { row, problem },
+      sites.hosts.suspects(row.site, row.address, split),
+    )
   }
 
   @add_copy(row, Place { site: row.site, path })

@@ -1,6 +1,7 @@
 // The site rules, which map addresses to storage paths.
 import json { Json }
 import ./addresses { Door, Location, Problem }
+import ./hosts { Hosts }
 import ./paths { Place, StoragePath }
 import ./urls { Parts, Urls }
 
@@ -9,19 +10,23 @@ data WrittenSite is Json { rules: List<WrittenRule>, ignored_parameters: List<Te
 data WrittenRule is Json { prefix: Text, folder: Text }
 
 // What's below `prefix` at this door is stored below `folder`.
-type Rule {
-  door: Door,
-  prefix: StoragePath,
-  folder: StoragePath,
-  folded_host: Text?,  // This is none unless folding its case changes the host, as from ß to ss.
-}
+type Rule { door: Door, prefix: StoragePath, folder: StoragePath }
 
 type Site { rules: List<Rule>, ignored_parameters: List<Text> }
   // No prefix has two rules, so their order never decides where an address leads.
   claim has_distinct_prefixes(@rules)
 
-pub type Sites { by_name: Map<Text, Site> }
+pub type Sites { by_name: Map<Text, Site>, pub readonly hosts: Hosts }
   claim are_apart(@by_name)
+  claim are_hosts_of(@hosts, @by_name)
+
+// The search knows just these sites, and for each, just the hosts of its rules.
+spec fn are_hosts_of(known: Hosts, by_name: Map<Text, Site>) -> Bool {
+  (every name: Text { known.has_site(name) == by_name.has(name) })
+    and every name: Text, host: Text {
+      known.has(name, host) == (by_name.get(name) is some(site) and site.uses(host))
+    }
+}
 
 spec fn has_distinct_prefixes(rules: [Rule]) -> Bool {
   every a in rules {
@@ -56,8 +61,10 @@ pub fn Sites.parse(source: [u8]) -> Sites {
     fail BadRules { message: "{e}" }
   }
 
-  var by_name = Map<Text, Site>()
+  var by_name = Map<Text, Site>(), known = Hosts.new()
   for name, written in written_sites {
+    invariant are_hosts_of(known, by_name)
+
     site = parse_site(name, written)
     for other_name, other in by_name {
       if site.shares_files_with(other) {
@@ -65,10 +72,11 @@ pub fn Sites.parse(source: [u8]) -> Sites {
       }
     }
 
+    known.set(name, site.rules.map(rule => rule.door.host))
     by_name[name] = site
   }
 
-  Sites { by_name }
+  Sites { by_name, hosts: known }
 }
 
 fn parse_site(name: Str, written: WrittenSite) -> Site {
@@ -95,9 +103,7 @@ fn parse_rule(written: WrittenRule) -> Rule {
     fail BadRules { message: "the folder {written.folder}: {flaw.message}" }
   }
 
-  folded = addresses.fold_case(location.door.host)
-  folded_host = if folded == location.door.host { none } else { some(folded) }
-  Rule { door: location.door, prefix: location.path, folder, folded_host }
+  Rule { door: location.door, prefix: location.path, folder }
 }
 
 // If two sites shared files, one's listing would show the other's files as orphans. All of a site's
@@ -109,6 +115,8 @@ fn Site.shares_files_with(self, other: Site) -> Bool {
   shares_host = @rules.any(rule => other.uses(rule.door.host))
   shares_host and @rules.any(rule => other.rules.any(other_rule => rule.overlaps(other_rule)))
 }
+
+fn Site.uses(self, host: Str) -> Bool { @rules.any(rule => rule.door.host == host) }
 
 fn Rule.overlaps(self, other: Rule) -> Bool {
   @folder.overlaps(other.folder) or (@door == other.door and @prefix.overlaps(other.prefix))
@@ -237,63 +245,4 @@ pub fn Sites.folders(self) -> Set<Place> {
   }
 
   folders
-}
-
-// Returns the sites where an uninterpreted address may have its file: the one that the catalog
-// names, and any whose host is in the address. If the rules know neither that site nor the host
-// that Python found, it could be anywhere.
-pub fn Sites.suspects(self, name: Str, address: Str, split: Parts?) -> List<Text> {
-  claim every other: Text {
-    result.has(other) == @is_suspect(other, name, address, split)
-  }
-
-  host = if split is some(parts) { addresses.host_of(parts) } else { "" }
-  readings = addresses.readings(address)
-  is_anywhere = not @has(name) and not @by_name.any((_, site) => site.uses(host))
-  var suspects = @by_name.filter_map((other, site) => {
-    if is_anywhere or site.uses(host) or readings.any(text => site.is_mentioned_in(text)) {
-      some(copy other)
-    } else {
-      none
-    }
-  })
-
-  suspects.push_unique(name)
-  suspects
-}
-
-pub spec fn Sites.is_suspect(self, other: Text, name: Str, address: Str, split: Parts?) -> Bool {
-  opaque
-  other == name
-    or @has_host_in(other, address, split)
-    or (@by_name.has(other) and @is_strange(name, split))
-}
-
-// The address's text is searched too, so this holds of one that couldn't be split.
-pub spec fn Sites.has_host_in(self, name: Text, address: Str, split: Parts?) -> Bool {
-  any rule in @rules_of(name) {
-    is_host(rule.door.host, split) or any text in addresses.readings(address) {
-      addresses.mentions_host(text, rule.door.host)
-        or (rule.folded_host is some(host) and addresses.mentions_host(text, host))
-    }
-  }
-}
-
-spec fn Sites.is_strange(self, name: Str, split: Parts?) -> Bool {
-  not @by_name.has(name) and every _, site in @by_name {
-    every rule in site.rules { not is_host(rule.door.host, split) }
-  }
-}
-
-spec fn is_host(host: Text, split: Parts?) -> Bool {
-  host == if split is some(parts) { addresses.host_of(parts) } else { "" }
-}
-
-fn Site.uses(self, host: Str) -> Bool { @rules.any(rule => rule.door.host == host) }
-
-fn Site.is_mentioned_in(self, text: [u8]) -> Bool {
-  @rules.any(rule => {
-    addresses.mentions_host(text, rule.door.host)
-      or (rule.folded_host is some(host) and addresses.mentions_host(text, host))
-  })
 }

@@ -167,7 +167,7 @@ pub proof fn spares(row: Row, split: Parts?, sites: Sites, place: Place, snapsho
   claim if sites.resolve(row.site, row.address, split) returns path {
     place.site != row.site or (place.path != path and not place.path.is_below(path))
   } else {
-    place.site != row.site and not sites.has_host_in(place.site, row.address, split)
+    place.site != row.site and not sites.hosts.has_host_in(place.site, row.address, split)
   }
 
   if sites.resolve(row.site, row.address, split) returns path {
