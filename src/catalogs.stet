@@ -143,25 +143,16 @@ spec fn holds(places: Map<Text, Set<Place>>, name: Text, place: Place) -> Bool {
 
 // Takes many rows at once, since each call to Python has a cost.
 pub fn Catalog.add_rows(edit self, rows: [Row], sites: Sites) {
-  // The catalog gains just what these rows mean, given Python's split of each one's address.
+  // This is the rule: the catalog gains just what these rows mean, given Python's split of each
+  // one's address.
   claim if succeeds {
     any Urls.split(asked) returned splits {
       asked == rows.map(row => row.address) and @extends(old self, rows, splits, sites)
     }
   }
 
-  claim if succeeds {
-    every site: Text {
-      @has_row_for(site) == ((old self).has_row_for(site) or any row in rows { row.site == site })
-    }
-  }
-
-  // No row is dropped, and what was known stays known.
-  claim if succeeds {
-    every row in rows { @accounts_for(row) }
-  }
-
-  claim if succeeds { @keeps_all_of(old self) }
+  // The rule is about one batch. The rest restate it for one row or one site, which is the form
+  // that the proof of `read_catalog` can carry from each batch to the next.
   claim if succeeds {
     any Urls.split(asked) returned splits {
       asked == rows.map(row => row.address)
@@ -176,18 +167,24 @@ pub fn Catalog.add_rows(edit self, rows: [Row], sites: Sites) {
     }
   }
 
+  claim if succeeds {
+    every site: Text {
+      @has_row_for(site) == ((old self).has_row_for(site) or any row in rows { row.site == site })
+    }
+  }
+
   splits = Urls.split(rows.map(row => row.address))
   @add_split_rows(rows, splits, sites)
 }
 
+// Its claims are only steps toward those of `add_rows`.
 fn Catalog.add_split_rows(edit self, rows: [Row], splits: [Parts?], sites: Sites) {
   require splits.size == rows.size
   claim if succeeds { @extends(old self, rows, splits, sites) }
   claim if succeeds {
-    every row in rows { @accounts_for(row) }
+    every i, row in rows { @reflects(row, splits[i], sites) }
   }
 
-  claim if succeeds { @keeps_all_of(old self) }
   claim if succeeds {
     every site: Text {
       @has_row_for(site) == ((old self).has_row_for(site) or any row in rows { row.site == site })
@@ -197,6 +194,8 @@ fn Catalog.add_split_rows(edit self, rows: [Row], splits: [Parts?], sites: Sites
   for index, row in rows { @add_row(row, splits[index], sites) }
 }
 
+// Its copies, values, uninterpreted rows and doubted sites are exactly the earlier catalog's and
+// these rows'.
 pub spec fn Catalog.extends(
   self,
   earlier: Catalog,
@@ -246,30 +245,18 @@ pub spec fn Row.doubts(self, site: Text, split: Parts?, sites: Sites) -> Bool {
     and sites.hosts.is_suspect(site, @site, @address, split)
 }
 
-// What this row means is in the catalog, whatever else is.
+// What this row means is in the catalog, whatever else is. It's a copy with the row's values, or
+// else it's kept as uninterpreted, and its suspects are in doubt.
 pub spec fn Catalog.reflects(self, row: Row, split: Parts?, sites: Sites) -> Bool {
-  (every place: Place {
-    if row.gives(row.name, place, split, sites) { @lists(row.name, place) }
-  })
-    and (every place: Place, value: Value {
-      if row.gives(row.name, place, split, sites) and row.contents.has(value) {
-        @states(row.name, place, value)
-      }
-    })
-    and every site: Text {
-      if row.doubts(site, split, sites) { @doubted_sites.has(site) }
+  (any place: Place {
+    row.gives(row.name, place, split, sites) and @lists(row.name, place) and every value: Value {
+      if row.contents.has(value) { @states(row.name, place, value) }
     }
-}
-
-pub spec fn Catalog.accounts_for(self, row: Row) -> Bool {
-  (any place: Place { place.site == row.site and @lists(row.name, place) })
-    or (any each in @uninterpreted { each.row == row })
-}
-
-spec fn Catalog.keeps_all_of(self, earlier: Catalog) -> Bool {
-  (every name: Text, place: Place {
-    if earlier.lists(name, place) { @lists(name, place) }
-  }) and (every each in earlier.uninterpreted { @uninterpreted.has(each) })
+  })
+    or ((any entry in @uninterpreted { row.is_refused_as(entry, split, sites) })
+      and every site: Text {
+        if row.doubts(site, split, sites) { @doubted_sites.has(site) }
+      })
 }
 
 fn Catalog.add_row(edit self, row: Row, split: Parts?, sites: Sites) {
@@ -278,6 +265,7 @@ fn Catalog.add_row(edit self, row: Row, split: Parts?, sites: Sites) {
     row.gives(row.name, place, split, sites) and (old self).is_contradicted_by(row, place)
   }
 
+  // The rest are the claims of `add_rows`, for one row.
   claim if succeeds {
     every name: Text, place: Place, value: Value {
       @states(name, place, value)
@@ -303,8 +291,7 @@ fn Catalog.add_row(edit self, row: Row, split: Parts?, sites: Sites) {
     @has_row_for(site) == ((old self).has_row_for(site) or site == row.site)
   }
 
-  claim @accounts_for(row)
-  claim @keeps_all_of(old self)
+  claim if succeeds { @reflects(row, split, sites) }
 
   path = sites.resolve(row.site, row.address, split) catch problem {
     return @set_aside(

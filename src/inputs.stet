@@ -68,10 +68,6 @@ pub fn read_catalog(file: cli.File, sites: Sites) -> Catalog {
   claim if succeeds { last CatalogReader.next_row(_) returned none }
   claim if succeeds { Row.parse never failed }
   claim if succeeds {
-    every Row.parse(_, _) returned row { result.accounts_for(row) }
-  }
-
-  claim if succeeds {
     every row: Row { not was_parsed(row) or is_taken_in(row, result, sites) }
   }
 
@@ -90,7 +86,6 @@ pub fn read_catalog(file: cli.File, sites: Sites) -> Catalog {
   while reader.next_row() is some(next) {
     // A batch has only rows that were read, so adding it makes up no site.
     invariant every row in batch { was_parsed(row) }
-    invariant every Row.parse(_, _) returned row { catalog.accounts_for(row) or batch.has(row) }
     invariant every row: Row {
       not was_parsed(row) or is_taken_in(row, catalog, sites) or batch.has(row)
     }
