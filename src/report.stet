@@ -7,7 +7,7 @@ import ./deletions { Deletion }
 import ./losses { Loss }
 import ./paths { Place }
 import ./snapshots { Replica, Snapshots }
-import ./strays { Unmatched, is_orphan }
+import ./strays { Unmatched }
 
 // The report has them in this order, except that lost and damaged copies are ranked together.
 pub table Kind  | label: Str      | needs_attention: Bool {
@@ -62,29 +62,24 @@ spec fn field(text: Str) -> [u8] { printf.replace_control_chars(text).bytes }
 
 // All that the report says, in order. Only claims and tests call this, and `print` has to match it.
 pub fn findings(snapshots: Snapshots, group_orphans: Bool) -> List<Finding> {
-  claim if not group_orphans { have_the_orphans(result, snapshots) }
-  claim have_the_deletions(
-    result,
-    deletions.suggested(strays.judge(snapshots), snapshots, group_orphans),
-  )
+  spec worst = losses.worst_first(snapshots)
+  spec suggested = deletions.suggested(strays.judge(snapshots), snapshots, group_orphans)
+
+  // These are the rules. The claims of `deletions.suggested` say that it has just the orphans.
   claim have_the_losses(result, snapshots)
+  claim have_the_deletions(result, suggested)
   claim have_the_uninterpreted(result, snapshots.before)
   claim have_the_uninterpreted(result, snapshots.after)
 
   // Each deletion has just one line, and those lines follow the losses.
   claim every at, each in result {
-    start = losses.worst_first(snapshots).size
-    (each.kind == :orphan)
-      == (start
-        <= at
-        < start + deletions.suggested(strays.judge(snapshots), snapshots, group_orphans).size)
+    (each.kind == :orphan) == (worst.size <= at < worst.size + suggested.size)
   }
 
   // The losses lead, in their proved order. The proof of `print` needs the rest of the order too.
   claim result
-    == losses.worst_first(snapshots).map(lost)
-      + deletions.suggested(strays.judge(snapshots), snapshots, group_orphans)
-        .map(each => orphan(each, snapshots))
+    == worst.map(lost)
+      + suggested.map(each => orphan(each, snapshots))
       + strays.judge(snapshots).unmatched.map(unmatched)
       + snapshots.before.uninterpreted.map(entry => set_aside(entry, "before"))
       + snapshots.after.uninterpreted.map(entry => set_aside(entry, "after"))
@@ -105,8 +100,6 @@ pub fn findings(snapshots: Snapshots, group_orphans: Bool) -> List<Finding> {
       .map(replica => in_transit(replica, "changing", snapshots))
 
   // These steps say where each line stands, which the prover is slow to find.
-  spec worst = losses.worst_first(snapshots)
-  spec suggested = deletions.suggested(judged, snapshots, group_orphans)
   prove every i, loss in worst { all[i] == lost(loss) }
   prove every i, deletion in suggested { all[worst.size + i].suggests(deletion) }
   prove every i in worst.size + suggested.size..all.size {
@@ -126,22 +119,7 @@ pub fn findings(snapshots: Snapshots, group_orphans: Bool) -> List<Finding> {
   all
 }
 
-// They suggest deleting the orphans, and nothing else.
-spec fn have_the_orphans(all: [Finding], snapshots: Snapshots) -> Bool {
-  (every place: Place {
-    if is_orphan(place, snapshots) {
-      any each in all { each.is_about(:orphan, place) }
-    }
-  })
-    and every each in all {
-      if each.kind == :orphan {
-        any place: Place {
-          is_orphan(place, snapshots) and each.is_about(:orphan, place)
-        }
-      }
-    }
-}
-
+// They suggest each of these deletions, and no other.
 spec fn have_the_deletions(all: [Finding], suggested: [Deletion]) -> Bool {
   (every deletion in suggested {
     any each in all { each.suggests(deletion) }
