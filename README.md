@@ -34,7 +34,7 @@ A site's summary looks like this:
 
 `not compared` counts the copies that are in both catalogs and the listing, but have no value that all three give, so damage to them can't be reported. It's left out at 0. The bytes are left out if no orphan has a size.
 
-An uninterpreted address counts against the site that its line names, and against any site whose host appears in it, even if it's too damaged to split. The host is found in any case, outside ASCII too, written plainly or under `%` escapes.
+An uninterpreted address counts against the site that its line names, and against any site whose host appears in it, even if it's too garbled to split. The host is found in any case, outside ASCII too, written plainly or under `%` escapes.
 
 A dataset may be registered as one folder. The stored files below it, at any depth, are kept as `unmatched` unless they're cataloged too. The folder's own path is still lost or in transit, since no file is there.
 
@@ -148,7 +148,7 @@ Python's split of each address is checked on every call: if the parts don't spel
 - That `--group-orphans` changes neither the summary nor the exit code.
 - The words of the report, including each kind's name, the copies that a loss names and their printed number, the sizes and checksums that are printed, a folder's printed count and size, the `unmatched` and `in-transit` lines, and the summary with its counts and orphan bytes.
 
-The tests compare the whole command with a simple model, on generated grids that have nested prefixes, two sites on one host, odd characters in names, misfiled or damaged addresses, and sizes and checksums. They also try each of a copy's six values as unknown or one of two numbers, in every combination. Grouping is also compared with a plain version on generated trees of folders. Nothing has been tried on a real catalog.
+The tests compare the whole command with a simple model, on generated grids that have nested prefixes, two sites on one host, odd characters in names, misfiled or garbled addresses, and sizes and checksums. They also try each of a copy's six values as unknown or one of two numbers, in every combination. Grouping is also compared with a plain version on generated trees of folders. Nothing has been tried on a real catalog.
 
 No check can tell whose an address is if its line names the wrong site and its host is missing or unknown. It then counts only against the site that's named.
 

@@ -2,7 +2,7 @@
 import file_details
 import server/scenarios { CommandResult, main_host, run_command, start_command, write_file }
 import ./grid
-import ./model { Damage, File, Filing, Folder, Leaves, Style, Value, Values, World }
+import ./model { File, Filing, Folder, Garbling, Leaves, Style, Value, Values, World }
 
 const arguments = "--rules rules --before before --listing CERN=cern --after after"
 const allowing_empty = arguments + " --allow-empty CERN"
@@ -115,7 +115,7 @@ test "the byte-order marks of joined catalog parts don't hide a loss" with scena
   })
 }
 
-test "a listing has at most one mark, and a mark isn't a whole line" with scenarios {
+test "a listing has at most one byte-order mark, and a mark isn't a whole line" with scenarios {
   why = "the path doesn't begin with a slash"
   with_tool(() => {
     expect run_with("after", "{row}\u{feff}")
@@ -125,7 +125,7 @@ test "a listing has at most one mark, and a mark isn't a whole line" with scenar
   })
 }
 
-test "a damaged catalog gives no report at all" with scenarios {
+test "a garbled catalog gives no report at all" with scenarios {
   name = each("before", "after")
   with_tool(() => {
     expect run_with(name, "{row}b CERN x\n")
@@ -333,19 +333,19 @@ test "a name that ends in a line break doesn't hide a loss" with scenarios {
   })
 }
 
-table Mark | text: Str {
-  cr       | "\r"
-  lf       | "\n"
-  tab      | "\t"
-  blank    | " "
-  nul      | "\x00"
-  bom      | "\u{feff}"
-  letter   | "a"
+table OddChar | text: Str {
+  cr          | "\r"
+  lf          | "\n"
+  tab         | "\t"
+  blank       | " "
+  nul         | "\x00"
+  bom         | "\u{feff}"
+  letter      | "a"
 }
 
-test "a listing is refused, or read as just the files that were printed" (marks: List<Mark>)
+test "a listing is refused, or read as just the files that were printed" (chars: List<OddChar>)
     with scenarios {
-  tail = marks.first_items(each(1..=3)).map(mark => mark.text).join("")
+  tail = chars.first_items(each(1..=3)).map(char => char.text).join("")
   ending = each("\n", "\r\n")
   (odd, plain) = ("/eos/a{tail}{ending}", "/eos/b{ending}")
   with_tool(() => {
@@ -370,7 +370,7 @@ test "a folder that the listing didn't enter isn't suggested for deletion" with 
   })
 }
 
-test "a damaged address under the wrong site doesn't get its file deleted" with scenarios {
+test "a garbled address under the wrong site doesn't get its file deleted" with scenarios {
   with_tool(() => {
     write_file("before", "")
     expect run_with("after", "a\tRAL\troot://eos.example:x//eos/a\n", allowing_empty).stdout
@@ -1085,7 +1085,7 @@ test "the grouped report matches the model" (generated: World) with scenarios {
 }
 
 // Each line begins with as many byte-order marks as its turn in the repeating pattern says.
-fn marked(catalog: Str, pattern: [MarkCount], ending: Str) -> Text {
+fn marked(catalog: Str, pattern: [ByteOrderMarkCount], ending: Str) -> Text {
   var text = ""
   for index, line in catalog.lines() {
     text.add("{"\u{feff}".repeat(pattern[index % pattern.size])}{line}{ending}")
@@ -1094,12 +1094,12 @@ fn marked(catalog: Str, pattern: [MarkCount], ending: Str) -> Text {
   text
 }
 
-type MarkCount = Int where 0 <= it <= 3
+type ByteOrderMarkCount = Int where 0 <= it <= 3
 
-test "marks at the start of a catalog's lines never change the report" (
+test "byte-order marks at the start of a catalog's lines never change the report" (
   world: World,
-  before: [MarkCount; 5],
-  after: [MarkCount; 5],
+  before: [ByteOrderMarkCount; 5],
+  after: [ByteOrderMarkCount; 5],
 ) with scenarios {
   ending = each("\n", "\r\n")
   with_tool(() => {
@@ -1127,9 +1127,9 @@ test "no odd character makes one file pass for another" with scenarios {
   with_tool(() => expect_the_models_report(World.of(files, style, leaves)))
 }
 
-test "each kind of damage puts the right sites in doubt" with scenarios {
+test "each kind of garbled address puts the right sites in doubt" with scenarios {
   file = File { folder: each(Folder.eos, :pnfs, :ceph2), is_second: false }
-  style = Style.damaged(each(Damage.all), each(Filing.all))
+  style = Style.garbled(each(Garbling.all), each(Filing.all))
   with_tool(() => expect_the_models_report(World.of([file], style, :plain)))
 }
 
@@ -1146,7 +1146,7 @@ test "no file that a catalog means is suggested for deletion, however it's spell
   })
 }
 
-test "a damaged byte in any input doesn't crash the program" (position: u16, byte: u8)
+test "a garbled byte in any input doesn't crash the program" (position: u16, byte: u8)
     with scenarios {
   (name, valid) = each(
     ("rules", grid.rules_json),

@@ -67,10 +67,10 @@ pub type Style =
   | decorated
   | unclear
   | misfiled
-  | damaged(Damage, Filing)
+  | garbled(Garbling, Filing)
   | nonsense
 
-pub type Damage = intact | bad_port | no_protocol | one_slash | proxied
+pub type Garbling = intact | bad_port | no_protocol | one_slash | proxied
 pub type Filing = neighbor | own_site | unknown_site
 pub type Timing = both | before | after
 
@@ -211,15 +211,15 @@ fn Line.has_escapes(self) -> Bool {
   @prefix().lower_ascii().starts_with("davs:") or @prefix().starts_with("gsiftp:")
 }
 
-fn Line.damage(self) -> Damage {
-  if @style is :damaged(damage, _) { damage } else { :intact }
+fn Line.garbling(self) -> Garbling {
+  if @style is :garbled(garbling, _) { garbling } else { :intact }
 }
 
 fn Line.address(self) -> Text {
   names =
     @leaf.split('/').map(name => if @has_escapes() { name.percent_encode() } else { Text(name) })
   address = @prefix() + names.join("/")
-  match @damage() {
+  match @garbling() {
     _ if @style == :nonsense => "n/a"
     _ if @style == :decorated => "{address}?svcClass=t0"
     :intact => address
@@ -234,8 +234,8 @@ fn Line.address(self) -> Text {
 fn Line.named_site(self) -> Str {
   match @style {
     :misfiled => if @file.site() == "DESY" { "RAL" } else { "DESY" }
-    :damaged(_, :neighbor) => @file.folder.site.neighbor
-    :damaged(_, :unknown_site) => "FNAL"
+    :garbled(_, :neighbor) => @file.folder.site.neighbor
+    :garbled(_, :unknown_site) => "FNAL"
     else => @file.site()
   }
 }
@@ -244,14 +244,14 @@ fn Line.named_site(self) -> Str {
 fn Line.is_understood(self) -> Bool {
   reserved = if @prefix().has('?') { "%?#&" } else { "%?#" }
   @style is not :unclear | :nonsense
-    and @damage() == :intact
+    and @garbling() == :intact
     and @named_site() == @file.site()
     and (@has_escapes() or not reserved.bytes.any(byte => @leaf.bytes.has(byte)))
 }
 
 fn Line.doubts(self, site: Site) -> Bool {
   has_host = @style != :nonsense and site.host == @file.folder.site.host
-  is_anywhere = @named_site() == "FNAL" and @damage() != :intact
+  is_anywhere = @named_site() == "FNAL" and @garbling() != :intact
   not @is_understood() and (@named_site() == site.label or has_host or is_anywhere)
 }
 

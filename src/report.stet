@@ -78,29 +78,29 @@ pub fn findings(snapshots: Snapshots, group_orphans: Bool) -> List<Finding> {
 
   // The losses lead, in their proved order. The proof of `print` needs the rest of the order too.
   claim result
-    == worst.map(lost)
+    == worst.map(lost_or_damaged)
       + suggested.map(each => orphan(each, snapshots))
       + strays.judge(snapshots).unmatched.map(unmatched)
-      + snapshots.before.uninterpreted.map(entry => set_aside(entry, "before"))
-      + snapshots.after.uninterpreted.map(entry => set_aside(entry, "after"))
+      + snapshots.before.uninterpreted.map(entry => uninterpreted(entry, "before"))
+      + snapshots.after.uninterpreted.map(entry => uninterpreted(entry, "after"))
       + snapshots.arriving().map(replica => in_transit(replica, "arriving", snapshots))
       + snapshots.leaving().map(replica => in_transit(replica, "leaving", snapshots))
       + snapshots.copies_that_are(:changing)
         .map(replica => in_transit(replica, "changing", snapshots))
 
   judged = strays.judge(snapshots)
-  all = losses.worst_first(snapshots).map(lost)
+  all = losses.worst_first(snapshots).map(lost_or_damaged)
     + deletions.suggested(judged, snapshots, group_orphans).map(each => orphan(each, snapshots))
     + judged.unmatched.map(unmatched)
-    + snapshots.before.uninterpreted.map(entry => set_aside(entry, "before"))
-    + snapshots.after.uninterpreted.map(entry => set_aside(entry, "after"))
+    + snapshots.before.uninterpreted.map(entry => uninterpreted(entry, "before"))
+    + snapshots.after.uninterpreted.map(entry => uninterpreted(entry, "after"))
     + snapshots.arriving().map(replica => in_transit(replica, "arriving", snapshots))
     + snapshots.leaving().map(replica => in_transit(replica, "leaving", snapshots))
     + snapshots.copies_that_are(:changing)
       .map(replica => in_transit(replica, "changing", snapshots))
 
   // These steps say where each line stands, which the prover is slow to find.
-  prove every i, loss in worst { all[i] == lost(loss) }
+  prove every i, loss in worst { all[i] == lost_or_damaged(loss) }
   prove every i, deletion in suggested { all[worst.size + i].suggests(deletion) }
   prove every i in worst.size + suggested.size..all.size {
     all[i].kind is :unmatched | :uninterpreted | :in_transit
@@ -108,11 +108,11 @@ pub fn findings(snapshots: Snapshots, group_orphans: Bool) -> List<Finding> {
 
   spec start = worst.size + suggested.size + judged.unmatched.size
   prove every i, entry in snapshots.before.uninterpreted {
-    all[start + i] == set_aside(entry, "before")
+    all[start + i] == uninterpreted(entry, "before")
   }
 
   prove every i, entry in snapshots.after.uninterpreted {
-    all[start + snapshots.before.uninterpreted.size + i] == set_aside(entry, "after")
+    all[start + snapshots.before.uninterpreted.size + i] == uninterpreted(entry, "after")
   }
 
   prove have_the_deletions(all, suggested)
@@ -182,7 +182,7 @@ pub fn print(snapshots: Snapshots, group_orphans: Bool) -> Tally {
   claim if succeeds { io.printed() == lines_of(result.findings) }
 
   var tally = Tally.new()
-  print_each(losses.worst_first(snapshots), lost, edit tally)
+  print_each(losses.worst_first(snapshots), lost_or_damaged, edit tally)
   prove io.printed() == lines_of(tally.findings)
   judged = strays.judge(snapshots)
   print_each(
@@ -193,9 +193,9 @@ pub fn print(snapshots: Snapshots, group_orphans: Bool) -> Tally {
   prove io.printed() == lines_of(tally.findings)
   print_each(judged.unmatched, unmatched, edit tally)
   prove io.printed() == lines_of(tally.findings)
-  print_each(snapshots.before.uninterpreted, entry => set_aside(entry, "before"), edit tally)
+  print_each(snapshots.before.uninterpreted, entry => uninterpreted(entry, "before"), edit tally)
   prove io.printed() == lines_of(tally.findings)
-  print_each(snapshots.after.uninterpreted, entry => set_aside(entry, "after"), edit tally)
+  print_each(snapshots.after.uninterpreted, entry => uninterpreted(entry, "after"), edit tally)
   prove io.printed() == lines_of(tally.findings)
   print_each(
     snapshots.arriving(),
@@ -227,7 +227,7 @@ fn print_each<T>(items: [T], word: fn(T) -> Finding, edit tally: Tally) {
   )
 }
 
-fn lost(loss: Loss) -> Finding {
+fn lost_or_damaged(loss: Loss) -> Finding {
   claim result.is_about(if loss.damage is none { :lost } else { :damaged }, loss.replica.place)
   claim result.name == loss.replica.name
   claim result.detail.starts_with("no surviving copy") == loss.is_total()
@@ -319,7 +319,7 @@ fn copies(places: Set<Place>, adjective: Str) -> Text {
   "{count}: {names.join(", ")}"
 }
 
-fn set_aside(entry: Uninterpreted, which: Str) -> Finding {
+fn uninterpreted(entry: Uninterpreted, which: Str) -> Finding {
   row = entry.row
   detail = "{which}, line {row.line_number}: {entry.problem.message()}"
   Finding { kind: :uninterpreted, site: row.site, subject: row.address, name: row.name, detail }
