@@ -1,14 +1,8 @@
-import ./grid { catalog_of, rule_folders, storage_of }
+import ./grid { snapshots_of }
 
 // Returns each suggestion's path, and for a folder, how many files it has.
 fn groups(before: [Text], files: [Text], after: [Text]) -> List<Text> {
-  snapshots = Snapshots {
-    before: catalog_of(before),
-    storage: storage_of(["CERN", "RAL"], files),
-    after: catalog_of(after),
-    rule_folders: rule_folders(),
-  }
-
+  snapshots = snapshots_of(before, files, after)
   suggested(strays.judge(snapshots), snapshots, true).map(deletion => match deletion {
     :file(place) => "{place.path}"
     :folder(place, below) => "{place.path}/ {below.size}"

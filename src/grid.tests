@@ -4,6 +4,7 @@ import ./contents { Contents }
 import ./listings { Storage }
 import ./paths { Place, StoragePath }
 import ./sites { Sites }
+import ./snapshots { Snapshots }
 
 pub const rules_json = `
   {
@@ -20,7 +21,29 @@ pub const rules_json = `
   }
   `
 
-pub fn rule_folders() -> Set<Place> { Sites.parse(rules_json).folders() }
+// Each of these gives a catalog's row for a file that's stored under its own name. The values are a
+// size and a checksum.
+pub fn at_cern(name: Str, values: [Str] = []) -> Text {
+  with_values("{name}\tCERN\troot://eos.example//eos/{name}", values)
+}
+
+pub fn at_desy(name: Str, values: [Str] = []) -> Text {
+  with_values("{name}\tDESY\troot://desy.example//store/{name}", values)
+}
+
+pub fn at_ral(name: Str) -> Text { "{name}\tRAL\tgsiftp://ral.example/{name}" }
+
+fn with_values(row: Str, values: [Str]) -> Text { row + values.map(value => "\t{value}").join("") }
+
+// CERN and RAL are listed, and DESY isn't.
+pub fn snapshots_of(before: [Text], files: [Text], after: [Text]) -> Snapshots {
+  Snapshots {
+    before: catalog_of(before),
+    storage: storage_of(["RAL", "CERN"], files),
+    after: catalog_of(after),
+    rule_folders: Sites.parse(rules_json).folders(),
+  }
+}
 
 // Each line is a catalog's row, with spaces in place of its tabs.
 pub fn catalog_of(lines: [Text]) -> Catalog {

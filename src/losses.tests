@@ -1,19 +1,8 @@
-import ./grid { catalog_of, place, rule_folders, storage_of }
+import ./grid { at_cern, at_desy, at_ral, place, snapshots_of }
 
-// CERN and RAL are listed, and DESY isn't.
 fn losses_of(before: [Text], files: [Text], after: [Text]) -> List<Loss> {
-  storage = storage_of(["CERN", "RAL"], files)
-  worst_first(Snapshots {
-    before: catalog_of(before),
-    storage,
-    after: catalog_of(after),
-    rule_folders: rule_folders(),
-  })
+  worst_first(snapshots_of(before, files, after))
 }
-
-fn at_cern(name: Str) -> Text { "{name} CERN root://eos.example//eos/{name}" }
-fn at_desy(name: Str) -> Text { "{name} DESY root://desy.example//store/{name}" }
-fn at_ral(name: Str) -> Text { "{name} RAL gsiftp://ral.example/{name}" }
 
 test "a second address for the lost file isn't a surviving copy" {
   rows = [at_cern("a"), "a CERN davs://eos.example:8444/dav/a"]
@@ -67,13 +56,18 @@ test "the less that's left of a file, the earlier it comes" {
     == ["d-gone", "e-gone", "c-unclear", "b-unchecked", "a-safe"]
 }
 
+// Gives the value as a size or as a checksum, and leaves the other unknown.
+fn values(value: Str, is_size: Bool) -> [Str; 2] {
+  if is_size { [value, "-"] } else { ["-", value] }
+}
+
 test "a stored copy survives unless it contradicts the later catalog" {
   (earlier, stored, later) = (each("-", "1", "2"), each("-", "1", "2"), each("-", "1", "2"))
-  form = each("? -", "- ?")
+  is_size = each(true, false)
   losses = losses_of(
-    [at_ral("a"), "{at_cern("a")} {form.replace("?", earlier)}"],
-    ["CERN /eos/a {form.replace("?", stored)}"],
-    [at_ral("a"), "{at_cern("a")} {form.replace("?", later)}"],
+    [at_ral("a"), at_cern("a", values(earlier, is_size))],
+    ["CERN /eos/a {values(stored, is_size).join(" ")}"],
+    [at_ral("a"), at_cern("a", values(later, is_size))],
   )
 
   // Each loss has a count of surviving copies, and of unchecked ones.

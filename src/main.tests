@@ -1,7 +1,7 @@
 // These tests run the real main, and the real Python, on a simulated machine.
 import file_details
 import server/scenarios { CommandResult, main_host, run_command, start_command, write_file }
-import ./grid
+import ./grid { at_cern, at_desy }
 import ./model { File, Filing, Folder, Garbling, Leaves, Style, Value, Values, World }
 
 const arguments = "--rules rules --before before --listing CERN=cern --after after"
@@ -649,21 +649,15 @@ fn write_catalogs(before: [Text], after: [Text]) {
   write_lines("after", after)
 }
 
-fn at_cern(name: Str, values: Str) -> Text { "{name} CERN root://eos.example//eos/{name} {values}" }
-
-fn at_desy(name: Str, values: Str) -> Text {
-  "{name} DESY root://desy.example//store/{name} {values}"
-}
-
 test "damaged copies are ranked among the lost, and don't survive" with scenarios {
   rows = [
-    at_cern("a", "20 c0ffee"),
-    at_desy("a", "20 c0ffee"),
-    at_cern("m", "5000 1a"),
-    at_desy("m", "5000 1a"),
-    at_cern("k", "7 ff"),
-    at_cern("b", "9 2"),
-    at_desy("b", "9 2"),
+    at_cern("a", ["20", "c0ffee"]),
+    at_desy("a", ["20", "c0ffee"]),
+    at_cern("m", ["5000", "1a"]),
+    at_desy("m", ["5000", "1a"]),
+    at_cern("k", ["7", "ff"]),
+    at_cern("b", ["9", "2"]),
+    at_desy("b", ["9", "2"]),
   ]
 
   with_tool(() => {
@@ -692,7 +686,7 @@ test "damaged copies are ranked among the lost, and don't survive" with scenario
 
 test "damage alone needs attention" with scenarios {
   with_tool(() => {
-    write_catalogs([at_cern("a", "20 -")], [at_cern("a", "20 1")])
+    write_catalogs([at_cern("a", ["20", "-"])], [at_cern("a", ["20", "1"])])
     expect run_with("cern", "/eos/a\t10\t2\n") == CommandResult {
       exit_code: 1,
       stdout: "damaged\tCERN\t/eos/a\ta\tno surviving copy; size 10, expected 20\n",
@@ -702,7 +696,7 @@ test "damage alone needs attention" with scenarios {
 }
 
 test "an uninterpreted row's values don't hide damage" with scenarios {
-  rows = [at_cern("a", "20 1"), at_cern("b", "- -")]
+  rows = [at_cern("a", ["20", "1"]), at_cern("b", ["-", "-"])]
   address = "root://eos.example//eos/a?x=1"
   with_tool(() => {
     write_catalogs(rows, rows + ["a CERN {address} 10 1"])
@@ -725,18 +719,18 @@ test "a disagreement that may be a rewrite is in transit, and comes last" with s
   with_tool(() => {
     write_catalogs(
       [
-        at_cern("a", "20 1"),
-        at_cern("b", "- -"),
-        at_cern("c", "20 1"),
-        at_cern("d", "20 -"),
-        at_cern("y", "3 3"),
+        at_cern("a", ["20", "1"]),
+        at_cern("b", ["-", "-"]),
+        at_cern("c", ["20", "1"]),
+        at_cern("d", ["20", "-"]),
+        at_cern("y", ["3", "3"]),
       ],
       [
-        at_cern("c", "20 2"),
-        at_cern("b", "20 -"),
-        at_cern("a", "30 2"),
-        at_cern("d", "20 5"),
-        at_cern("z", "99 9"),
+        at_cern("c", ["20", "2"]),
+        at_cern("b", ["20", "-"]),
+        at_cern("a", ["30", "2"]),
+        at_cern("d", ["20", "5"]),
+        at_cern("z", ["99", "9"]),
       ],
     )
 
@@ -758,10 +752,10 @@ test "a disagreement that may be a rewrite is in transit, and comes last" with s
 test "a changing or arriving copy survives only if it matches the later catalog" with scenarios {
   with_tool(() => {
     write_catalogs(
-      ["a", "b"].flat_map(name => [at_cern(name, "20 -"), at_desy(name, "20 -")])
-        + [at_cern("c", "20 -")],
-      ["a", "b"].flat_map(name => [at_cern(name, "30 -"), at_desy(name, "30 -")])
-        + [at_cern("c", "20 -"), at_desy("c", "20 -")],
+      ["a", "b"].flat_map(name => [at_cern(name, ["20", "-"]), at_desy(name, ["20", "-"])])
+        + [at_cern("c", ["20", "-"])],
+      ["a", "b"].flat_map(name => [at_cern(name, ["30", "-"]), at_desy(name, ["30", "-"])])
+        + [at_cern("c", ["20", "-"]), at_desy("c", ["20", "-"])],
     )
 
     write_lines("cern", ["/eos/c 19 -"])
@@ -783,7 +777,7 @@ test "a changing or arriving copy survives only if it matches the later catalog"
 
 test "values are pooled across rows and listings, and orphans give their sizes" with scenarios {
   rows: List<Text> = [
-    at_cern("a", "20 -"),
+    at_cern("a", ["20", "-"]),
     "a CERN davs://eos.example:8444/dav/a - beef",
     "p CERN root://eos.example//eos/s 1 -",
     "q CERN root://eos.example//eos/s 2 -",
@@ -946,8 +940,8 @@ test "no folder that the rules name is grouped, nor one above it" with scenarios
 
 test "a damaged copy's folder isn't grouped, and losses still come first" with scenarios {
   rows: List<Text> = [
-    at_cern("m", "9 -"),
-    at_desy("m", "9 -"),
+    at_cern("m", ["9", "-"]),
+    at_desy("m", ["9", "-"]),
     "k CERN root://eos.example//eos/run/k 20 -",
   ]
   with_tool(() => {
@@ -1012,9 +1006,9 @@ test "a file that was moved in storage alone isn't suggested for deletion" with 
 
 test "only a lost copy holds its file name back, at its own site, even if another survives"
     with scenarios {
-  rows: List<Text> = [at_cern("x", "- -"), at_desy("x", "- -"), at_cern("d", "20 -")]
+  rows: List<Text> = [at_cern("x", ["-", "-"]), at_desy("x", ["-", "-"]), at_cern("d", ["20", "-"])]
   with_tool(() => {
-    write_catalogs(rows, rows + [at_cern("set", "- -"), at_cern("t", "- -")])
+    write_catalogs(rows, rows + [at_cern("set", ["-", "-"]), at_cern("t", ["-", "-"])])
     write_lines("cern", [
       "/eos/d 10 -", "/eos/set/x - -", "/eos/m/x - -", "/eos/m/t - -", "/eos/m/d - -",
     ])

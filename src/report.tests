@@ -1,14 +1,4 @@
-import ./grid { catalog_of, place, rule_folders, storage_of }
-
-fn snapshots_of(before: [Text], files: [Text], after: [Text]) -> Snapshots {
-  storage = storage_of(["RAL", "CERN"], files)
-  Snapshots {
-    before: catalog_of(before),
-    storage,
-    after: catalog_of(after),
-    rule_folders: rule_folders(),
-  }
-}
+import ./grid { place, snapshots_of }
 
 fn tally_of(snapshots: Snapshots) -> Tally {
   var tally = Tally.new()
