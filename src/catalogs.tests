@@ -27,12 +27,12 @@ test "a row may end with a size and a checksum" {
 
 test "rows pool their values only if they're for one logical file and one stored file" {
   catalog = catalog_of([
-    "a CERN root://eos.example//eos/a 20 -",
-    "a CERN davs://eos.example:8444/dav/a - beef",
-    "a CERN srm://srm.example/eos/a - -",
-    "a CERN root://eos.example//eos/a?x=1 21 1",
-    "a CERN root://eos.example//eos/b 22 2",
-    "link CERN root://eos.example//eos/a 23 -",
+    "a\tCERN\troot://eos.example//eos/a\t20\t-",
+    "a\tCERN\tdavs://eos.example:8444/dav/a\t-\tbeef",
+    "a\tCERN\tsrm://srm.example/eos/a\t-\t-",
+    "a\tCERN\troot://eos.example//eos/a?x=1\t21\t1",
+    "a\tCERN\troot://eos.example//eos/b\t22\t2",
+    "link\tCERN\troot://eos.example//eos/a\t23\t-",
   ])
 
   place = Place { site: "CERN", path: "/eos/a" }
@@ -42,9 +42,9 @@ test "rows pool their values only if they're for one logical file and one stored
 
 test "two addresses for one stored file are one copy" {
   catalog = catalog_of([
-    "a CERN root://eos.example//eos/a",
-    "a CERN davs://eos.example:8444/dav/a",
-    "link CERN srm://srm.example/eos/a",
+    "a\tCERN\troot://eos.example//eos/a",
+    "a\tCERN\tdavs://eos.example:8444/dav/a",
+    "link\tCERN\tsrm://srm.example/eos/a",
   ])
 
   expect catalog.names.size == 1
@@ -53,14 +53,14 @@ test "two addresses for one stored file are one copy" {
 }
 
 test "an uninterpreted address is kept, and puts its site in doubt" {
-  catalog = catalog_of(["a RAL gsiftp://ral.example/a", "b CERN root://eos.example/eos/b"])
+  catalog = catalog_of(["a\tRAL\tgsiftp://ral.example/a", "b\tCERN\troot://eos.example/eos/b"])
   expect catalog.names.size == 1
   expect catalog.uninterpreted.map(each => (each.row.line_number, each.problem)) == [(2, :no_rule)]
   expect catalog.doubted_sites.keys() == ["CERN"]
 }
 
 test "an address under the wrong site puts both in doubt" {
-  expect catalog_of(["a RAL root://eos.example//eos/a"]).doubted_sites == Set.of(["CERN", "RAL"])
+  expect catalog_of(["a\tRAL\troot://eos.example//eos/a"]).doubted_sites == Set.of(["CERN", "RAL"])
 }
 
 test "an address inside another is never a copy at the outer one's site" (pattern: List<Bool>) {
@@ -68,11 +68,11 @@ test "an address inside another is never a copy at the outer one's site" (patter
   inner = each(origin, escaped(origin, pattern), escaped(origin, pattern).replace("%2f", "/"))
   catalog = catalog_of([
     each(
-      "a CERN root://eos.example//eos/{inner}",
-      "a CERN davs://eos.example:8444/dav/{inner}",
-      "a CERN srm://srm.example/srm/v2?SFN=/eos/{inner}",
-      "a CERN srm://srm.example/{inner}?SFN=/eos/a",
-      "a RAL gsiftp://ral.example/{inner}",
+      "a\tCERN\troot://eos.example//eos/{inner}",
+      "a\tCERN\tdavs://eos.example:8444/dav/{inner}",
+      "a\tCERN\tsrm://srm.example/srm/v2?SFN=/eos/{inner}",
+      "a\tCERN\tsrm://srm.example/{inner}?SFN=/eos/a",
+      "a\tRAL\tgsiftp://ral.example/{inner}",
     ),
   ])
 

@@ -26,7 +26,7 @@ test "a folder that the rules name isn't grouped" {
 }
 
 test "a cataloged path holds back just the folders above it, even if the listing lacks it" {
-  rows: List<Text> = ["k CERN root://eos.example//eos/d/e/k"]
+  rows: List<Text> = ["k\tCERN\troot://eos.example//eos/d/e/k"]
   (before, after) = each<(List<Text>, List<Text>)>((rows, rows), (rows, []), ([], rows))
   orphans: List<Text> = ["CERN /eos/d/e/a", "CERN /eos/d/e/b", "CERN /eos/d/f/a", "CERN /eos/d/f/b"]
   stored = if each(false, true) { orphans + ["CERN /eos/d/e/k"] } else { orphans }
@@ -34,13 +34,13 @@ test "a cataloged path holds back just the folders above it, even if the listing
 }
 
 test "no folder is grouped in a dataset, or at a site with an uninterpreted address" {
-  rows: List<Text> = [each("d CERN root://eos.example//eos/d", "a CERN nonsense")]
+  rows: List<Text> = [each("d\tCERN\troot://eos.example//eos/d", "a\tCERN\tnonsense")]
   files: List<Text> = ["CERN /eos/d/e/a", "CERN /eos/d/e/b", "RAL /ceph/d/a", "RAL /ceph/d/b"]
   expect groups(rows, files, []) == ["/ceph/d/ 2"]
 }
 
 test "a file that has a lost copy's name holds back just the folders above it" {
-  rows: List<Text> = ["k CERN root://eos.example//eos/k"]
+  rows: List<Text> = ["k\tCERN\troot://eos.example//eos/k"]
   files = ["e/a", "e/k", "e/z", "f/a", "f/b"].map(name => "CERN /eos/d/{name}")
   expect groups(rows, files, rows) == ["/eos/d/e/a", "/eos/d/e/z", "/eos/d/f/ 2"]
 }

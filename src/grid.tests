@@ -45,22 +45,21 @@ pub fn snapshots_of(before: [Text], files: [Text], after: [Text]) -> Snapshots {
   }
 }
 
-// Each line is a catalog's row, with spaces in place of its tabs.
 pub fn catalog_of(lines: [Text]) -> Catalog {
   var catalog = Catalog.new(), rows = List<Row>()
-  for index, line in lines { rows.push(Row.parse(index + 1, line.replace(" ", "\t"))) }
+  for index, line in lines { rows.push(Row.parse(index + 1, line)) }
   catalog.add_rows(rows, Sites.parse(rules_json))
   catalog
 }
 
-// Each file is a site, a path, and perhaps a size and a checksum, with spaces between them.
+// Each file is a site's name, a blank, and a line of that site's listing.
 pub fn storage_of(listed_sites: [Text], files: [Text]) -> Storage {
   Storage { listed_sites: Set.of(listed_sites), files: Map.of(files, file => stored(file)) }
 }
 
 fn stored(file: Str) -> (Place, Contents) {
-  [site, path, size, checksum] = file.split(' ').list() else return (place(file), Contents {})
-  (place("{site} {path}"), Contents.parse(size, checksum))
+  [start, size, checksum] = file.split('\t').list() else return (place(file), Contents {})
+  (place(start), Contents.parse(size, checksum))
 }
 
 pub fn place(file: Str) -> Place {

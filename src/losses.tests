@@ -5,7 +5,7 @@ fn losses_of(before: [Text], files: [Text], after: [Text]) -> List<Loss> {
 }
 
 test "a second address for the lost file isn't a surviving copy" {
-  rows = [at_cern("a"), "a CERN davs://eos.example:8444/dav/a"]
+  rows = [at_cern("a"), "a\tCERN\tdavs://eos.example:8444/dav/a"]
   expect losses_of(rows, [], rows) == [
     Loss {
       replica: Replica { place: place("CERN /eos/a"), name: "a" },
@@ -18,7 +18,7 @@ test "a second address for the lost file isn't a surviving copy" {
 }
 
 test "two addresses for a survivor count as one copy" {
-  rows = [at_ral("a"), at_cern("a"), "a CERN srm://srm.example/eos/a"]
+  rows = [at_ral("a"), at_cern("a"), "a\tCERN\tsrm://srm.example/eos/a"]
   expect losses_of(rows, ["CERN /eos/a"], rows).map(loss => loss.surviving.keys())
     == [[place("CERN /eos/a")]]
 }
@@ -47,7 +47,7 @@ test "the less that's left of a file, the earlier it comes" {
     at_ral("b-unchecked"),
     at_desy("b-unchecked"),
     at_ral("c-unclear"),
-    "c-unclear RAL ftp://ral.example/c-unclear",
+    "c-unclear\tRAL\tftp://ral.example/c-unclear",
     at_cern("e-gone"),
     at_ral("d-gone"),
   ]
@@ -66,7 +66,7 @@ test "a stored copy survives unless it contradicts the later catalog" {
   is_size = each(true, false)
   losses = losses_of(
     [at_ral("a"), at_cern("a", values(earlier, is_size))],
-    ["CERN /eos/a {values(stored, is_size).join(" ")}"],
+    ["CERN /eos/a\t{values(stored, is_size).join("\t")}"],
     [at_ral("a"), at_cern("a", values(later, is_size))],
   )
 

@@ -426,7 +426,7 @@ test "a capital outside ASCII doesn't hide whose an uninterpreted address is" wi
     {"A": {"rules": [{"prefix": "root://bücher.example//", "folder": "/a"}]},
      "B": {"rules": [{"prefix": "root://b.example//", "folder": "/b"}]}}
     `
-  rows: List<Text> = ["k A root://bücher.example//k", "x B {address}"]
+  rows: List<Text> = ["k\tA\troot://bücher.example//k", "x\tB\t{address}"]
 
   with_tool(() => {
     write_file("rules", rules)
@@ -530,7 +530,7 @@ fn write_twin_sites(names: [Text]) {
     name => "\"{name}\": \{\"rules\": [\{\"prefix\": \"root://{name}//\", \"folder\": \"/data\"}]}"
   )
   write_file("rules", "\{{sites.join(",")}}")
-  rows = names.map(name => "x {name} root://{name}//x")
+  rows = names.map(name => "x\t{name}\troot://{name}//x")
   write_catalogs(rows, rows)
 }
 
@@ -639,9 +639,8 @@ test "a reader that goes away ends the tool with 141" with scenarios {
   })
 }
 
-// Each of these takes lines that have spaces in place of tabs.
 fn write_lines(name: Str, lines: [Text]) {
-  write_file(name, lines.map(line => line.replace(" ", "\t") + "\n").join(""))
+  write_file(name, lines.map(line => "{line}\n").join(""))
 }
 
 fn write_catalogs(before: [Text], after: [Text]) {
@@ -662,8 +661,8 @@ test "damaged copies are ranked among the lost, and don't survive" with scenario
 
   with_tool(() => {
     write_catalogs(rows, rows)
-    write_lines("cern", ["/eos/a 10 ABCD", "/eos/k 7 fe"])
-    write_lines("desy", ["/pnfs/a 020 00C0FFEE", "/pnfs/m 0 -", "/pnfs/b - -"])
+    write_lines("cern", ["/eos/a\t10\tABCD", "/eos/k\t7\tfe"])
+    write_lines("desy", ["/pnfs/a\t020\t00C0FFEE", "/pnfs/m\t0\t-", "/pnfs/b\t-\t-"])
     run = run_command("{arguments} --listing DESY=desy")
     expect run.stdout.lines() == [
       "damaged\tCERN\t/eos/k\tk\tno surviving copy; checksum 000000fe, expected 000000ff",
@@ -699,8 +698,8 @@ test "an uninterpreted row's values don't hide damage" with scenarios {
   rows = [at_cern("a", ["20", "1"]), at_cern("b", ["-", "-"])]
   address = "root://eos.example//eos/a?x=1"
   with_tool(() => {
-    write_catalogs(rows, rows + ["a CERN {address} 10 1"])
-    write_lines("cern", ["/eos/a 10 -", "/eos/b 3 3", "/eos/x 50 -"])
+    write_catalogs(rows, rows + ["a\tCERN\t{address}\t10\t1"])
+    write_lines("cern", ["/eos/a\t10\t-", "/eos/b\t3\t3", "/eos/x\t50\t-"])
     run = run_command(arguments)
     expect run.stdout.lines() == [
       "damaged\tCERN\t/eos/a\ta\tno copy seen; it also has an uninterpreted address; "
@@ -734,7 +733,9 @@ test "a disagreement that may be a rewrite is in transit, and comes last" with s
       ],
     )
 
-    write_lines("cern", ["/eos/c 10 -", "/eos/b 10 -", "/eos/a 30 2", "/eos/d 20 5", "/eos/z 4 -"])
+    write_lines("cern", [
+      "/eos/c\t10\t-", "/eos/b\t10\t-", "/eos/a\t30\t2", "/eos/d\t20\t5", "/eos/z\t4\t-",
+    ])
     run = run_command(arguments)
     expect run.stdout.lines() == [
       "in-transit\tCERN\t/eos/z\tz\tarriving, in the listing",
@@ -758,8 +759,8 @@ test "a changing or arriving copy survives only if it matches the later catalog"
         + [at_cern("c", ["20", "-"]), at_desy("c", ["20", "-"])],
     )
 
-    write_lines("cern", ["/eos/c 19 -"])
-    write_lines("desy", ["/pnfs/a 30 -", "/pnfs/b 20 -", "/pnfs/c 5 -"])
+    write_lines("cern", ["/eos/c\t19\t-"])
+    write_lines("desy", ["/pnfs/a\t30\t-", "/pnfs/b\t20\t-", "/pnfs/c\t5\t-"])
     run = run_command("{arguments} --listing DESY=desy")
     expect run.stdout.lines() == [
       "lost\tCERN\t/eos/b\tb\tno copy seen; 1 unchecked copy: DESY:/pnfs/b",
@@ -778,21 +779,21 @@ test "a changing or arriving copy survives only if it matches the later catalog"
 test "values are pooled across rows and listings, and orphans give their sizes" with scenarios {
   rows: List<Text> = [
     at_cern("a", ["20", "-"]),
-    "a CERN davs://eos.example:8444/dav/a - beef",
-    "p CERN root://eos.example//eos/s 1 -",
-    "q CERN root://eos.example//eos/s 2 -",
+    "a\tCERN\tdavs://eos.example:8444/dav/a\t-\tbeef",
+    "p\tCERN\troot://eos.example//eos/s\t1\t-",
+    "q\tCERN\troot://eos.example//eos/s\t2\t-",
   ]
 
   with_tool(() => {
     write_catalogs(rows, rows)
     write_lines("cern", [
-      "/eos/a 21 -",
-      "/eos/s 2 -",
-      "/eos/x 999999999999999 -",
-      "/eos/w 0 1",
-      "/eos/y 04096 -",
+      "/eos/a\t21\t-",
+      "/eos/s\t2\t-",
+      "/eos/x\t999999999999999\t-",
+      "/eos/w\t0\t1",
+      "/eos/y\t04096\t-",
     ])
-    write_lines("sums", ["/eos//a - dead", "/eos/y 4096 7"])
+    write_lines("sums", ["/eos//a\t-\tdead", "/eos/y\t4096\t7"])
     write_lines("paths", ["/eos/x", "/eos/z"])
     run = run_command("{arguments} --listing CERN=sums --listing CERN=paths")
     expect run.stdout.lines() == [
@@ -818,7 +819,7 @@ fn run_grouped(command: Str) -> CommandResult {
 }
 
 fn catalog_only(path: Str) {
-  rows: List<Text> = ["k CERN root://eos.example/{path}"]
+  rows: List<Text> = ["k\tCERN\troot://eos.example/{path}"]
   write_catalogs(rows, rows)
 }
 
@@ -826,11 +827,11 @@ test "a folder of orphans takes one line, but only with the option" with scenari
   with_tool(() => {
     catalog_only("/eos/keep/k")
     write_lines("cern", [
-      "/eos/old/b/y 96 -",
-      "/eos/keep/k 5 -",
-      "/eos/old/a 3000 -",
-      "/eos/stray 7 -",
-      "/eos/old/b/x 1000 -",
+      "/eos/old/b/y\t96\t-",
+      "/eos/keep/k\t5\t-",
+      "/eos/old/a\t3000\t-",
+      "/eos/stray\t7\t-",
+      "/eos/old/b/x\t1000\t-",
     ])
     expect run_grouped(arguments) == CommandResult {
       exit_code: 1,
@@ -885,15 +886,17 @@ test "a folder has a size only if each file has, and a path listed twice is one 
   with_tool(() => {
     catalog_only("/eos/keep/k")
     write_lines("cern", [
-      "/eos/keep/k 5 -",
-      "/eos/part/a 10 -",
-      "/eos/part/b - 1f",
-      "/eos/twice/a 4 -",
-      "/eos/zero/a 0 -",
-      "/eos/big/a 999999999999999 -",
-      "/eos/big/b - -",
+      "/eos/keep/k\t5\t-",
+      "/eos/part/a\t10\t-",
+      "/eos/part/b\t-\t1f",
+      "/eos/twice/a\t4\t-",
+      "/eos/zero/a\t0\t-",
+      "/eos/big/a\t999999999999999\t-",
+      "/eos/big/b\t-\t-",
     ])
-    write_lines("more", ["/eos/twice//a 4 ff", "/eos/zero/b 0 -", "/eos/big/b 999999999999999 -"])
+    write_lines("more", [
+      "/eos/twice//a\t4\tff", "/eos/zero/b\t0\t-", "/eos/big/b\t999999999999999\t-",
+    ])
     run = run_grouped("{arguments} --listing CERN=more")
     expect run.stdout.lines() == [
       "orphan\tCERN\t/eos/big/\t-\tdeletion suggested; whole folder, 2 files; size 1999999999999998",
@@ -942,12 +945,13 @@ test "a damaged copy's folder isn't grouped, and losses still come first" with s
   rows: List<Text> = [
     at_cern("m", ["9", "-"]),
     at_desy("m", ["9", "-"]),
-    "k CERN root://eos.example//eos/run/k 20 -",
+    "k\tCERN\troot://eos.example//eos/run/k\t20\t-",
   ]
   with_tool(() => {
     write_catalogs(rows, rows)
     write_lines("cern", [
-      "/eos/run/k 10 -", "/eos/run/a 1 -", "/eos/run/b 2 -", "/eos/old/a 3 -", "/eos/old/b 4 -",
+      "/eos/run/k\t10\t-", "/eos/run/a\t1\t-", "/eos/run/b\t2\t-", "/eos/old/a\t3\t-",
+      "/eos/old/b\t4\t-",
     ])
     write_lines("desy", ["/pnfs/m", "/pnfs/old/a", "/pnfs/old/b", "/pnfs/old/c"])
     run = run_grouped("{arguments} --listing DESY=desy")
@@ -978,15 +982,15 @@ test "a file that arrived after the listing isn't deleted with its folder" with 
 }
 
 test "a file that was moved in storage alone isn't suggested for deletion" with scenarios {
-  rows: List<Text> = ["run7 CERN root://eos.example//eos/x 20 aa"]
+  rows: List<Text> = ["run7\tCERN\troot://eos.example//eos/x\t20\taa"]
   with_tool(() => {
     write_catalogs(rows, rows)
     write_lines("cern", [
-      "/eos/new/x 20 aa",
-      "/eos/new/ax 1 -",
-      "/eos/new/tmp/X 2 -",
-      "/eos/new/tmp/run7 4 -",
-      "/eos/other/x 99 bb",
+      "/eos/new/x\t20\taa",
+      "/eos/new/ax\t1\t-",
+      "/eos/new/tmp/X\t2\t-",
+      "/eos/new/tmp/run7\t4\t-",
+      "/eos/other/x\t99\tbb",
     ])
     run = run_grouped(arguments)
     expect run.stdout.lines() == [
@@ -1010,7 +1014,7 @@ test "only a lost copy holds its file name back, at its own site, even if anothe
   with_tool(() => {
     write_catalogs(rows, rows + [at_cern("set", ["-", "-"]), at_cern("t", ["-", "-"])])
     write_lines("cern", [
-      "/eos/d 10 -", "/eos/set/x - -", "/eos/m/x - -", "/eos/m/t - -", "/eos/m/d - -",
+      "/eos/d\t10\t-", "/eos/set/x\t-\t-", "/eos/m/x\t-\t-", "/eos/m/t\t-\t-", "/eos/m/d\t-\t-",
     ])
     write_lines("desy", ["/pnfs/x", "/pnfs/m/x"])
     run = run_command("{arguments} --listing DESY=desy")

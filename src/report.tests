@@ -7,23 +7,23 @@ fn tally_of(snapshots: Snapshots) -> Tally {
 }
 
 fn detail_of_loss(other_rows: [Text], files: [Text]) -> Text {
-  rows = ["a RAL gsiftp://ral.example/a"] + other_rows
+  rows = ["a\tRAL\tgsiftp://ral.example/a"] + other_rows
   findings(snapshots_of(rows, files, rows), false)[0].detail
 }
 
 test "a loss says what's left, and says that nothing is only when that's known" {
   expect detail_of_loss([], []) == "no surviving copy"
-  expect detail_of_loss(["a CERN x"], []) == "no copy seen; it also has an uninterpreted address"
-  expect detail_of_loss(["a DESY root://desy.example//store/a"], [])
+  expect detail_of_loss(["a\tCERN\tx"], []) == "no copy seen; it also has an uninterpreted address"
+  expect detail_of_loss(["a\tDESY\troot://desy.example//store/a"], [])
     == "no copy seen; 1 unchecked copy: DESY:/pnfs/a"
 
-  others: List<Text> = ["a RAL gsiftp://ral.example/b", "a CERN root://eos.example//eos/a"]
+  others: List<Text> = ["a\tRAL\tgsiftp://ral.example/b", "a\tCERN\troot://eos.example//eos/a"]
   expect detail_of_loss(others, ["RAL /ceph/b", "CERN /eos/a"])
     == "2 surviving copies: CERN:/eos/a, RAL:/ceph/b"
 }
 
 test "a catalog can't put control characters in the report" {
-  all = findings(snapshots_of(["a\x1b CERN root://eos.example//eos/a?\r"], [], []), false)
+  all = findings(snapshots_of(["a\x1b\tCERN\troot://eos.example//eos/a?\r"], [], []), false)
   expect all[0].line()
     == "uninterpreted\tCERN\troot://eos.example//eos/a?\u{fffd}\ta\u{fffd}\t"
       + "before, line 1: it isn't a plain protocol://host:port/path?query\n"
@@ -31,9 +31,9 @@ test "a catalog can't put control characters in the report" {
 
 test "transfers alone need no attention" {
   snapshots = snapshots_of(
-    ["a RAL gsiftp://ral.example/a"],
+    ["a\tRAL\tgsiftp://ral.example/a"],
     ["RAL /ceph/b"],
-    ["b RAL gsiftp://ral.example/b"],
+    ["b\tRAL\tgsiftp://ral.example/b"],
   )
   expect findings(snapshots, false).map(finding => finding.line()) == [
     "in-transit\tRAL\t/ceph/b\tb\tarriving, in the listing\n",
@@ -44,7 +44,7 @@ test "transfers alone need no attention" {
 }
 
 test "the summary says where deletions are withheld" {
-  snapshots = snapshots_of(["a CERN x"], ["CERN /eos/a", "RAL /ceph/a", "RAL /ceph/b"], [])
+  snapshots = snapshots_of(["a\tCERN\tx"], ["CERN /eos/a", "RAL /ceph/a", "RAL /ceph/b"], [])
   expect tally_of(snapshots).needs_attention()
   expect tally_of(snapshots).summary(snapshots) == [
     "CERN: 0 lost, 0 damaged, 0 orphan, 1 unmatched, 1 uninterpreted, 0 in-transit; "
@@ -59,32 +59,34 @@ fn summary_notes(rows: [Text], files: [Text]) -> List<Text> {
 }
 
 test "each site's orphan bytes are exact, from zero to more than 64 bits hold" {
-  huge = List.filled_by(20_000, i => "RAL /ceph/{i} 999999999999999 -")
-  expect summary_notes([], huge + ["CERN /eos/a 0 -"])
+  huge = List.filled_by(20_000, i => "RAL /ceph/{i}\t999999999999999\t-")
+  expect summary_notes([], huge + ["CERN /eos/a\t0\t-"])
     == ["known orphan bytes: 0", "known orphan bytes: 19999999999999980000"]
 }
 
 test "a folder's count and size have no commas, and are exact past 64 bits" {
-  huge = List.filled_by(20_000, i => "RAL /ceph/d/{i} 999999999999999 -")
+  huge = List.filled_by(20_000, i => "RAL /ceph/d/{i}\t999999999999999\t-")
   expect findings(snapshots_of([], huge, []), true).map(finding => finding.detail)
     == ["deletion suggested; whole folder, 20000 files; size 19999999999999980000"]
 }
 
 test "files that are kept, or whose size is unknown, add no orphan bytes" {
-  expect summary_notes(["d RAL gsiftp://ral.example/d"], ["RAL /ceph/d/a 5 -", "CERN /eos/a - 1"])
-    == ["", ""]
+  expect summary_notes(
+    ["d\tRAL\tgsiftp://ral.example/d"],
+    ["RAL /ceph/d/a\t5\t-", "CERN /eos/a\t-\t1"],
+  ) == ["", ""]
 }
 
 test "a copy that isn't compared is counted once for each file that has it" {
   rows: List<Text> = [
-    "a CERN root://eos.example//eos/a 5 -",
-    "a CERN davs://eos.example:8444/dav/a - -",
-    "b CERN root://eos.example//eos/a - -",
-    "compared CERN root://eos.example//eos/a - 1",
-    "lost RAL gsiftp://ral.example/a - -",
+    "a\tCERN\troot://eos.example//eos/a\t5\t-",
+    "a\tCERN\tdavs://eos.example:8444/dav/a\t-\t-",
+    "b\tCERN\troot://eos.example//eos/a\t-\t-",
+    "compared\tCERN\troot://eos.example//eos/a\t-\t1",
+    "lost\tRAL\tgsiftp://ral.example/a\t-\t-",
   ]
 
-  expect summary_notes(rows, ["CERN /eos/a - 1", "CERN /eos/x 7 -"])
+  expect summary_notes(rows, ["CERN /eos/a\t-\t1", "CERN /eos/x\t7\t-"])
     == ["2 not compared; known orphan bytes: 7", ""]
 }
 
@@ -109,7 +111,7 @@ fn Node.stored_path(self) -> Text {
 
 fn Node.row(self) -> Text {
   prefix = if @is_at_ral { "gsiftp://ral.example" } else { "root://eos.example//eos" }
-  "a {@site()} {prefix}{@path()}"
+  "a\t{@site()}\t{prefix}{@path()}"
 }
 
 fn Node.is_at_or_above(self, other: Node) -> Bool {
@@ -137,7 +139,7 @@ test "a stored file is an orphan only if nothing at or above it is cataloged, or
   snapshots = snapshots_of(
     before.map(node => node.row()),
     stored.map(node => "{node.site()} {node.stored_path()}"),
-    after.map(node => node.row()) + if is_ral_doubted { ["b RAL n/a"] } else { [] },
+    after.map(node => node.row()) + if is_ral_doubted { ["b\tRAL\tn/a"] } else { [] },
   )
 
   missing = before.filter(node => after.has(node) and not stored.has(node))
@@ -180,7 +182,7 @@ test "a tree's orphans are each counted once, under the highest folder that can 
   stored = leaves.filter(node => not leaves.any(other => node.is_above(other)))
   var snapshots = snapshots_of(
     earlier.map(node => node.row()),
-    stored.map(node => "{node.site()} {node.stored_path()} {node.below.size} -"),
+    stored.map(node => "{node.site()} {node.stored_path()}\t{node.below.size}\t-"),
     later.map(node => node.row()),
   )
   snapshots.rule_folders.extend(roots.map(node => place("{node.site()} {node.stored_path()}")))

@@ -13,9 +13,9 @@ fn found_in(before: [Text], files: [Text], after: [Text]) -> List<Text> {
 }
 
 test "each way that one file can appear, under a different address in each catalog" {
-  before: List<Text> = ["a CERN root://eos.example//eos/a"]
+  before: List<Text> = ["a\tCERN\troot://eos.example//eos/a"]
   stored: List<Text> = ["CERN /eos/a"]
-  after: List<Text> = ["a CERN davs://eos.example:8444/dav/a"]
+  after: List<Text> = ["a\tCERN\tdavs://eos.example:8444/dav/a"]
 
   expect found_in(before, stored, after) == []
   expect found_in(before, [], after) == ["lost a"]
@@ -28,23 +28,23 @@ test "each way that one file can appear, under a different address in each catal
 }
 
 test "a path that passed from one file to another isn't lost" {
-  expect found_in(["a RAL gsiftp://ral.example/x"], [], ["b RAL gsiftp://ral.example/x"])
+  expect found_in(["a\tRAL\tgsiftp://ral.example/x"], [], ["b\tRAL\tgsiftp://ral.example/x"])
     == ["arriving b", "leaving a"]
 }
 
 test "nothing is said of a site that wasn't listed" {
-  kept: Text = "a DESY root://desy.example//store/a"
-  expect found_in([kept], [], [kept, "b DESY root://desy.example//store/b"]) == []
+  kept: Text = "a\tDESY\troot://desy.example//store/a"
+  expect found_in([kept], [], [kept, "b\tDESY\troot://desy.example//store/b"]) == []
 }
 
 test "an uninterpreted address in either catalog stops deletions at its site alone" {
-  unclear: List<Text> = ["a CERN root://eos.example/eos/a"]
+  unclear: List<Text> = ["a\tCERN\troot://eos.example/eos/a"]
   files: List<Text> = ["CERN /eos/a", "RAL /ceph/b"]
   expect found_in(unclear, files, []) == ["orphan /ceph/b", "unmatched /eos/a"]
   expect found_in([], files, unclear) == ["orphan /ceph/b", "unmatched /eos/a"]
 }
 
 test "an uninterpreted address doesn't hide another file's loss" {
-  rows: List<Text> = ["a CERN root://eos.example//eos/a", "b CERN nonsense"]
+  rows: List<Text> = ["a\tCERN\troot://eos.example//eos/a", "b\tCERN\tnonsense"]
   expect found_in(rows, [], rows) == ["lost a"]
 }
