@@ -1,20 +1,21 @@
-// These tests run the real main, and the real Python, on a simulated machine.
+// Runs the real main, and the real Python, on a simulated machine. The tests in command/ share
+// these helpers, and have a file for each subject.
 import file_details
 import server/scenarios { CommandResult, main_host, run_command, start_command, write_file }
 import ./grid { at_cern, at_desy }
 import ./model { File, Filing, Folder, Garbling, Leaves, Style, Value, Values, World }
 
-const arguments = "--rules rules --before before --listing CERN=cern --after after"
-const allowing_empty = arguments + " --allow-empty CERN"
-const row = "a\tCERN\troot://eos.example//eos/a\n"
+pub const arguments = "--rules rules --before before --listing CERN=cern --after after"
+pub const allowing_empty = arguments + " --allow-empty CERN"
+pub const row = "a\tCERN\troot://eos.example//eos/a\n"
 
-const all_clear = CommandResult {
+pub const all_clear = CommandResult {
   stderr: "CERN: 0 lost, 0 damaged, 0 orphan, 0 unmatched, 0 uninterpreted, 0 in-transit; "
     + "1 not compared\n",
 }
 
 // The machine starts with one file, which is in both catalogs and on storage.
-fn with_tool(scene: fn()) {
+pub fn with_tool(scene: fn()) {
   files: [(Str, [u8]); 4] = [
     ("rules", grid.rules_json),
     ("before", row),
@@ -24,8 +25,43 @@ fn with_tool(scene: fn()) {
   scenarios.run(main, autostart: false, files: files, scene)
 }
 
-fn refusal(message: Str) -> CommandResult {
+pub fn refusal(message: Str) -> CommandResult {
   CommandResult { exit_code: 2, stderr: "rollcall: {message}\n" }
+}
+
+pub fn run_with(name: Str, contents: [u8], command: Str = arguments) -> CommandResult {
+  write_file(name, contents)
+  run_command(command)
+}
+
+pub fn nothing_for(site: Str, file: Str, what: Str) -> CommandResult {
+  refusal(
+    "{file}: it has no {what} for {site}. "
+      + "If that site really is new, retired or wiped, give --allow-empty {site}"
+  )
+}
+
+// Each listing is written as SITE=FILE.
+pub fn run_listings(listings: [Text], may_be_empty: [Text] = []) -> CommandResult {
+  options =
+    listings.map(each => "--listing {each}") + may_be_empty.map(site => "--allow-empty {site}")
+  run_command("--rules rules --before before --after after {options.join(" ")}")
+}
+
+pub fn write_lines(name: Str, lines: [Text]) {
+  write_file(name, lines.map(line => "{line}\n").join(""))
+}
+
+pub fn write_catalogs(before: [Text], after: [Text]) {
+  write_lines("before", before)
+  write_lines("after", after)
+}
+
+// Runs the command with --group-orphans, which may change neither the summary nor the exit code.
+pub fn run_grouped(command: Str) -> CommandResult {
+  run = run_command("{command} --group-orphans")
+  expect CommandResult { ..run_command(command), stdout: run.stdout } == run
+  run
 }
 
 test "storage that matches the catalog gives no findings" with scenarios {
@@ -77,11 +113,6 @@ test "rows on both sides of a batch's end are read" with scenarios {
     expect run_command(arguments)
       == CommandResult { stderr: all_clear.stderr.replace("1 not", "{count} not") }
   })
-}
-
-fn run_with(name: Str, contents: [u8], command: Str = arguments) -> CommandResult {
-  write_file(name, contents)
-  run_command(command)
 }
 
 test "a line is read as it is, with no comments and no trimming" with scenarios {
@@ -202,13 +233,6 @@ test "a catalog can't disagree about one copy, even across batches or at an unli
 }
 
 const desy_row = "x\tDESY\troot://desy.example//store/x\n"
-
-fn nothing_for(site: Str, file: Str, what: Str) -> CommandResult {
-  refusal(
-    "{file}: it has no {what} for {site}. "
-      + "If that site really is new, retired or wiped, give --allow-empty {site}"
-  )
-}
 
 test "two failed dumps don't make every file an orphan" with scenarios {
   with_tool(() => {
@@ -483,47 +507,6 @@ test "a path below a cataloged file is simply lost" with scenarios {
   })
 }
 
-test "a wrong command line or wrong rules are refused" with scenarios {
-  with_tool(() => {
-    expect run_command("{arguments} --listing FNAL=cern")
-      == refusal("the rules have no site named FNAL")
-    expect run_command("{arguments} --listing RAL=ral") == refusal("ral: no such file or folder")
-    expect run_command(arguments.replace("after after", "after ./before"))
-      == refusal("--before and --after are the same file")
-    expect run_command("--rules rules --before before --after after").exit_code == 2
-    expect run_command("--help").stdout.contains("--listing SITE=FILE")
-    expect run_with("rules", `{"CERN": {"rules": [{"prefix": "eos", "folder": "/"}]}}`)
-      == refusal("rules: CERN: the prefix eos: it isn't a plain protocol://host:port/path?query")
-  })
-}
-
-test "a catalog in two parts doesn't get its first part's files deleted" with scenarios {
-  atlas = "x\tCERN\troot://eos.example//eos/atlas/x\ny\tCERN\troot://eos.example//eos/atlas/y\n"
-  with_tool(() => {
-    write_file("atlas0", atlas)
-    write_file("atlas1", atlas)
-    write_file("cern", "/eos/a\n/eos/atlas/x\n/eos/atlas/y\n")
-    expect run_command("--before atlas0 --after atlas1 {arguments} --group-orphans")
-      == refusal("--before is given more than once")
-  })
-}
-
-test "an option for one file can't be repeated, however it's written" with scenarios {
-  name = each("rules", "before", "after")
-  again = "--{name}{each(" ", "=")}{each(name, "missing")}"
-  with_tool(() => {
-    expect run_command(each("{again} {arguments}", "{arguments} {again}"))
-      == refusal("--{name} is given more than once")
-  })
-}
-
-test "the other options can be repeated" with scenarios {
-  option = each("--listing CERN=cern", "--allow-empty CERN", "--group-orphans")
-  with_tool(() => {
-    expect run_command("{arguments} {option} {option}") == all_clear
-  })
-}
-
 // Each site keeps its files in /data, and both catalogs give it a copy of x.
 fn write_twin_sites(names: [Text]) {
   sites = names.map(
@@ -532,13 +515,6 @@ fn write_twin_sites(names: [Text]) {
   write_file("rules", "\{{sites.join(",")}}")
   rows = names.map(name => "x\t{name}\troot://{name}//x")
   write_catalogs(rows, rows)
-}
-
-// Each listing is written as SITE=FILE.
-fn run_listings(listings: [Text], may_be_empty: [Text] = []) -> CommandResult {
-  options =
-    listings.map(each => "--listing {each}") + may_be_empty.map(site => "--allow-empty {site}")
-  run_command("--rules rules --before before --after after {options.join(" ")}")
 }
 
 fn same_listing(file: Str, site: Str, other: Str) -> CommandResult {
@@ -637,15 +613,6 @@ test "a reader that goes away ends the tool with 141" with scenarios {
     process.close_output()
     expect process.wait_for_exit(1m) == 141
   })
-}
-
-fn write_lines(name: Str, lines: [Text]) {
-  write_file(name, lines.map(line => "{line}\n").join(""))
-}
-
-fn write_catalogs(before: [Text], after: [Text]) {
-  write_lines("before", before)
-  write_lines("after", after)
 }
 
 test "damaged copies are ranked among the lost, and don't survive" with scenarios {
@@ -809,13 +776,6 @@ test "values are pooled across rows and listings, and orphans give their sizes" 
     expect run.stderr.ends_with(" 0 in-transit; known orphan bytes: 1000000000004095\n")
     expect run.exit_code == 1
   })
-}
-
-// Runs the command with --group-orphans, which may change neither the summary nor the exit code.
-fn run_grouped(command: Str) -> CommandResult {
-  run = run_command("{command} --group-orphans")
-  expect CommandResult { ..run_command(command), stdout: run.stdout } == run
-  run
 }
 
 fn catalog_only(path: Str) {
