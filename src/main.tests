@@ -1,7 +1,6 @@
 // Runs the real main, and the real Python, on a simulated machine. The tests in command/ share
 // these helpers, and have a file for each subject.
-import file_details
-import server/scenarios { CommandResult, main_host, run_command, start_command, write_file }
+import server/scenarios { CommandResult, run_command, start_command, write_file }
 import ./grid { at_cern, at_desy }
 import ./model { File, Filing, Folder, Garbling, Leaves, Style, Value, Values, World }
 
@@ -76,128 +75,6 @@ test "a loss and an orphan are reported" with scenarios {
       stdout: "lost\tCERN\t/eos/a\ta\tno surviving copy\norphan\tCERN\t/eos/b\t-\tdeletion suggested\n",
       stderr: "CERN: 1 lost, 0 damaged, 1 orphan, 0 unmatched, 0 uninterpreted, 0 in-transit\n",
     }
-  })
-}
-
-test "an empty listing that's allowed means that everything is lost" with scenarios {
-  with_tool(() => {
-    write_file("cern", "")
-    expect run_command(allowing_empty).stdout == "lost\tCERN\t/eos/a\ta\tno surviving copy\n"
-  })
-}
-
-const desy_row = "x\tDESY\troot://desy.example//store/x\n"
-
-test "two failed dumps don't make every file an orphan" with scenarios {
-  with_tool(() => {
-    write_file("before", "")
-    expect run_with("after", "") == nothing_for("CERN", "before", "row")
-  })
-}
-
-test "a catalog with no row for a listed site doesn't hide its losses" with scenarios {
-  with_tool(() => {
-    write_file("before", "{row}b\tCERN\troot://eos.example//eos/b\n{desy_row}")
-    expect run_with("after", desy_row) == nothing_for("CERN", "after", "row")
-  })
-}
-
-test "an empty listing doesn't make files lost, even beside a full one" with scenarios {
-  with_tool(() => {
-    write_file("tape", "")
-    expect run_command("{arguments} --listing CERN=tape") == nothing_for("CERN", "tape", "path")
-    expect run_with("cern", "") == nothing_for("CERN", "cern", "path")
-  })
-}
-
-test "a new site can be allowed, beside one whose only address is uninterpreted" with scenarios {
-  address = "root://desy.example/store/x"
-  why = "none of its site's rules covers it"
-  with_tool(() => {
-    write_file("before", "x\tDESY\t{address}\n")
-    write_file("after", "{row}x\tDESY\t{address}\n")
-    write_file("cern", "/eos/a\n/eos/old\n")
-    run = run_with("desy", "/pnfs/x\n", "{allowing_empty} --listing DESY=desy")
-    expect run.exit_code == 1
-    expect run.stdout.lines() == [
-      "orphan\tCERN\t/eos/old\t-\tdeletion suggested",
-      "unmatched\tDESY\t/pnfs/x\t-\tkeep: an uninterpreted address may name it",
-      "uninterpreted\tDESY\t{address}\tx\tbefore, line 1: {why}",
-      "uninterpreted\tDESY\t{address}\tx\tafter, line 2: {why}",
-      "in-transit\tCERN\t/eos/a\ta\tarriving, in the listing",
-    ]
-  })
-}
-
-test "allowing one site to be empty doesn't allow another" with scenarios {
-  with_tool(() => {
-    write_file("before", "")
-    write_file("after", row + desy_row)
-    expect run_with("desy", "/pnfs/x\n", "{allowing_empty} --listing DESY=desy")
-      == nothing_for("DESY", "before", "row")
-  })
-}
-
-test "--allow-empty can be repeated, and has to name a listed site" with scenarios {
-  site = each("DESY", "FNAL", "cern")
-  with_tool(() => {
-    expect run_command("{allowing_empty} --allow-empty CERN") == all_clear
-    expect run_command("{allowing_empty} --allow-empty {site}")
-      == refusal("--allow-empty names {site}, which has no --listing")
-  })
-}
-
-// What a catalog has for CERN. Only a row's site field counts, and not its address.
-table Rows      | text: Str                              | has_site: Bool {
-  mapped        | "a\tCERN\troot://eos.example//eos/a\n" | true
-  uninterpreted | "a\tCERN\tn/a\n"                       | true
-  misfiled      | "a\tRAL\troot://eos.example//eos/a\n"  | false
-  unknown_site  | "a\tcern\tn/a\n"                       | false
-  empty_lines   | "\u{feff}\n\r\n"                       | false
-  nothing       | ""                                     | false
-}
-
-table Paths   | text: Str        | has_path: Bool {
-  one         | "/eos/a\n"       | true
-  empty_lines | "\u{feff}\n\r\n" | false
-  nothing     | ""               | false
-}
-
-test "a site is checked only if each input has something for it, or it's allowed to be empty" (
-  before: Rows,
-  after: Rows,
-  disk: Paths,
-  tape: Paths,
-) with scenarios {
-  // Each input falls short alone, and then with the others.
-  inputs = each(
-    (before, Rows.mapped, Paths.one, Paths.one),
-    (Rows.mapped, after, Paths.one, Paths.one),
-    (Rows.mapped, Rows.mapped, disk, Paths.one),
-    (Rows.mapped, Rows.mapped, Paths.one, tape),
-    (before, after, disk, tape),
-  )
-
-  files: [(Str, Str, Str, Bool); 4] = [
-    ("before", "row", inputs.0.text, inputs.0.has_site),
-    ("after", "row", inputs.1.text, inputs.1.has_site),
-    ("cern", "path", inputs.2.text, inputs.2.has_path),
-    ("tape", "path", inputs.3.text, inputs.3.has_path),
-  ]
-
-  with_tool(() => {
-    var refusals = List<CommandResult>()
-    for (file, what, text, is_enough) in files {
-      write_file(file, text)
-      if not is_enough { refusals.push(nothing_for("CERN", file, what)) }
-    }
-
-    write_file("ral", "")
-    command = "{arguments} --listing RAL=ral --listing CERN=tape --allow-empty RAL"
-    allowed = run_command("{command} --allow-empty CERN")
-    expect allowed.exit_code is 0 | 1
-    run = run_command(command)
-    expect if refusals.is_empty() { run == allowed } else { refusals.has(run) }
   })
 }
 
@@ -320,105 +197,6 @@ test "a path below a cataloged file is simply lost" with scenarios {
   with_tool(() => {
     write_file("before", rows)
     expect run_with("after", rows).stdout == "lost\tCERN\t/eos/a/b\tb\tno surviving copy\n"
-  })
-}
-
-// Each site keeps its files in /data, and both catalogs give it a copy of x.
-fn write_twin_sites(names: [Text]) {
-  sites = names.map(
-    name => "\"{name}\": \{\"rules\": [\{\"prefix\": \"root://{name}//\", \"folder\": \"/data\"}]}"
-  )
-  write_file("rules", "\{{sites.join(",")}}")
-  rows = names.map(name => "x\t{name}\troot://{name}//x")
-  write_catalogs(rows, rows)
-}
-
-fn same_listing(file: Str, site: Str, other: Str) -> CommandResult {
-  refusal("{file}: {site} and {other} have the same listing")
-}
-
-test "one listing doesn't pass for two sites" with scenarios {
-  with_tool(() => {
-    write_twin_sites(["A", "B"])
-    write_file("a", "/data/x\n")
-    expect run_listings(["A=a", "B=./a"]) == same_listing("a", "A", "B")
-  })
-}
-
-test "equal listings, a repeated one and a shared empty one are accepted" with scenarios {
-  with_tool(() => {
-    write_twin_sites(["A", "B", "C", "D"])
-    write_file("a", "/data/x\n")
-    write_file("b", "/data/x\n")
-    write_file("none", "")
-    run = run_listings(["A=a", "A=a", "B=b", "C=none", "D=none"], ["C", "D"])
-    expect run.stdout
-      == "lost\tC\t/data/x\tx\t2 surviving copies: A:/data/x, B:/data/x\n"
-        + "lost\tD\t/data/x\tx\t2 surviving copies: A:/data/x, B:/data/x\n"
-    expect run.stderr.contains("C: 1 lost") and run.exit_code == 1
-    expect run_listings(["C=none", "D=none"], ["C"]) == nothing_for("D", "none", "path")
-  })
-}
-
-// Each name leads to a file. The files a and b have equal contents, and blank has no path.
-table Alias  | text: Str | file: Str {
-  plain      | "a"       | "a"
-  dotted     | "./a"     | "a"
-  symlink    | "soft"    | "a"
-  hard_link  | "hard"    | "a"
-  equal      | "b"       | "b"
-  blank      | "blank"   | "blank"
-  blank_link | "void"    | "blank"
-}
-
-type Twin = north | south | west
-
-test "there's a report just when no file's paths stand for two sites" (
-  first: (Twin, Alias),
-  others: List<(Twin, Alias)>,
-) with scenarios {
-  given = [first] + others.first_items(each(1, 2, 5))
-  refusals = given.flat_map(
-    ((site, alias)) => given
-      .filter(
-        ((other, name)) => other != site and name.file == alias.file and alias.file != "blank"
-      )
-      .map(((other, _)) => same_listing(alias.text, site.name, other.name))
-  )
-
-  with_tool(() => {
-    write_twin_sites(Twin.all.map(site => Text(site.name)))
-    write_file("a", "\n/data/x\n")
-    write_file("b", "\n/data/x\n")
-    write_file("blank", "\u{feff}\n\r\n")
-    main_host().edit_disk(disk => {
-      with Fs, Disk, FileInfo, FileControl = edit disk {
-        file_details.make_symlink("a", "soft")
-        file_details.make_hard_link("a", "hard")
-        file_details.make_symlink("blank", "void")
-      }
-    })
-
-    run = run_listings(
-      given.map(((site, alias)) => "{site.name}={alias.text}"),
-      given.map(((site, _)) => Text(site.name)),
-    )
-    if refusals.is_empty() {
-      has_loss = given.any(
-        ((site, _)) => given.all(((other, name)) => other != site or name.file == "blank")
-      )
-      expect run.exit_code == if has_loss { 1 } else { 0 }
-    } else {
-      expect refusals.has(run)
-    }
-  })
-}
-
-test "a shared listing is named as that, even if its paths suit only one of the sites"
-    with scenarios {
-  with_tool(() => {
-    expect run_listings(["CERN=cern", "RAL=cern"]) == same_listing("cern", "CERN", "RAL")
-    expect run_listings(["RAL=cern", "CERN=cern"]) == same_listing("cern", "RAL", "CERN")
   })
 }
 
