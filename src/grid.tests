@@ -16,7 +16,13 @@ pub const rules_json = `
         {"prefix": "srm://srm.example/srm/v2?SFN=/eos/", "folder": "/eos"}
       ]
     },
-    "DESY": {"rules": [{"prefix": "root://desy.example//store/", "folder": "/pnfs"}]},
+    "DESY": {
+      "rules": [
+        {"prefix": "root://desy.example//store/", "folder": "/pnfs"},
+        {"prefix": "root://dcache.example//store/", "folder": "/pnfs"},
+        {"prefix": "srm://dcache.example/pnfs/", "folder": "/pnfs"}
+      ]
+    },
     "RAL": {"rules": [{"prefix": "gsiftp://ral.example/", "folder": "/ceph"}]}
   }
   `

@@ -1,7 +1,7 @@
 // Runs the real main, and the real Python, on a simulated machine. The tests in command/ share
 // these helpers, and have a file for each subject.
 import server/scenarios { CommandResult, run_command, start_command, write_file }
-import ./grid
+import ./grid { at_cern }
 
 pub const arguments = "--rules rules --before before --listing CERN=cern --after after"
 pub const allowing_empty = arguments + " --allow-empty CERN"
@@ -74,6 +74,57 @@ test "a loss and an orphan are reported" with scenarios {
       stdout: "lost\tCERN\t/eos/a\ta\tno surviving copy\norphan\tCERN\t/eos/b\t-\tdeletion suggested\n",
       stderr: "CERN: 1 lost, 0 damaged, 1 orphan, 0 unmatched, 0 uninterpreted, 0 in-transit\n",
     }
+  })
+}
+
+test "a copy is the same under any of its addresses, while a listed path is literal"
+    with scenarios {
+  with_tool(() => {
+    write_lines("before", [
+      "f\tCERN\tROOT://EOS.example.:1094//eos//run/a b?svcClass=t0",
+      "f\tDESY\tsrm://dcache.example:8443/srm/managerv2?SFN=/pnfs/run/f",
+    ])
+    write_lines("after", [
+      "f\tCERN\tdavs://eos.example:8444/dav/run/a%20b",
+      "f\tCERN\troot://eos.example//eos/run/a b",
+      "f\tDESY\troot://dcache.example//store/run/f",
+      "f\tDESY\tsrm://dcache.example/pnfs/run//f",
+    ])
+    write_lines("cern", ["/eos/run/a%20b"])
+    run = run_with("desy", "/pnfs/run/f\n", "{arguments} --listing DESY=desy")
+    expect run.stdout.lines() == [
+      "lost\tCERN\t/eos/run/a b\tf\t1 surviving copy: DESY:/pnfs/run/f",
+      "orphan\tCERN\t/eos/run/a%20b\t-\tdeletion suggested",
+    ]
+
+    expect run.stderr.lines()[0]
+      == "CERN: 1 lost, 0 damaged, 1 orphan, 0 unmatched, 0 uninterpreted, 0 in-transit"
+    expect run.exit_code == 1
+  })
+}
+
+test "losses are ranked by what's left, which may be an arriving copy but not a leaving one"
+    with scenarios {
+  rows = ["a", "b", "c", "d"].map(name => at_cern(name)) + ["b\tDESY\tsrm://dcache.example/pnfs/b"]
+  with_tool(() => {
+    write_catalogs(
+      rows + ["d\tCERN\troot://eos.example//eos/spare/d"],
+      rows + ["a\tCERN\troot://eos.example//eos/spare/a", "c\tDESY\ts3://dcache.example/c"],
+    )
+    run = run_with("cern", "/eos/spare/a\n/eos/spare/d\n")
+    expect run.stdout.lines() == [
+      "lost\tCERN\t/eos/d\td\tno surviving copy",
+      "lost\tCERN\t/eos/c\tc\tno copy seen; it also has an uninterpreted address",
+      "lost\tCERN\t/eos/b\tb\tno copy seen; 1 unchecked copy: DESY:/pnfs/b",
+      "lost\tCERN\t/eos/a\ta\t1 surviving copy: CERN:/eos/spare/a",
+      "uninterpreted\tDESY\ts3://dcache.example/c\tc\tafter, line 7: its protocol is unknown",
+      "in-transit\tCERN\t/eos/spare/a\ta\tarriving, in the listing",
+      "in-transit\tCERN\t/eos/spare/d\td\tleaving, in the listing",
+    ]
+
+    expect run.stderr
+      == "CERN: 4 lost, 0 damaged, 0 orphan, 0 unmatched, 0 uninterpreted, 2 in-transit\n"
+    expect run.exit_code == 1
   })
 }
 

@@ -167,3 +167,27 @@ test "a file that arrived after the listing isn't deleted with its folder" with 
     ]
   })
 }
+
+test "a transfer in either direction holds back only the folders above it" with scenarios {
+  with_tool(() => {
+    write_file("before", "{row}out\tCERN\troot://eos.example//eos/down/out\n")
+    write_file("after", "{row}new\tCERN\troot://eos.example//eos/up/new\n")
+    names = ["a", "up/a", "up/b", "up/tmp/a", "up/tmp/b", "down/a", "down/b"]
+    write_lines("cern", names.map(name => "/eos/{name}"))
+    run = run_grouped(arguments)
+    expect run.stdout.lines() == [
+      "orphan\tCERN\t/eos/down/a\t-\tdeletion suggested",
+      "orphan\tCERN\t/eos/down/b\t-\tdeletion suggested",
+      "orphan\tCERN\t/eos/up/a\t-\tdeletion suggested",
+      "orphan\tCERN\t/eos/up/b\t-\tdeletion suggested",
+      "orphan\tCERN\t/eos/up/tmp/\t-\tdeletion suggested; whole folder, 2 files",
+      "in-transit\tCERN\t/eos/up/new\tnew\tarriving, not in the listing",
+      "in-transit\tCERN\t/eos/down/out\tout\tleaving, not in the listing",
+    ]
+
+    expect run.stderr
+      == "CERN: 0 lost, 0 damaged, 6 orphan, 0 unmatched, 0 uninterpreted, 2 in-transit; "
+        + "1 not compared\n"
+    expect run.exit_code == 1
+  })
+}

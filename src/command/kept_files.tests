@@ -156,3 +156,42 @@ test "only a lost copy holds its file name back, at its own site, even if anothe
     expect run.exit_code == 1
   })
 }
+
+test "a file that's kept gives the first of its reasons, and holds back its folder" with scenarios {
+  address = "https://proxy.example/?u=root%253A%252F%252FEOS%252Eexample%252F%252Feos%252Fq"
+  rows: List<Text> = [
+    at_cern("x"),
+    at_cern("set"),
+    "y\tDESY\tsrm://dcache.example/pnfs/y",
+    "set2\tDESY\tsrm://dcache.example/pnfs/set",
+  ]
+
+  with_tool(() => {
+    write_catalogs(rows, rows + ["q\tRAL\t{address}"])
+    write_lines("cern", ["/eos/set/x", "/eos/m/x", "/eos/old/a", "/eos/old/b"])
+    write_lines("desy", ["/pnfs/set/y", "/pnfs/m/y", "/pnfs/m/z", "/pnfs/old/x", "/pnfs/old/b"])
+    run = run_grouped("{arguments} --listing DESY=desy")
+    expect run.stdout.lines() == [
+      "lost\tCERN\t/eos/set\tset\tno surviving copy",
+      "lost\tDESY\t/pnfs/set\tset2\tno surviving copy",
+      "lost\tCERN\t/eos/x\tx\tno surviving copy",
+      "lost\tDESY\t/pnfs/y\ty\tno surviving copy",
+      "orphan\tDESY\t/pnfs/m/z\t-\tdeletion suggested",
+      "orphan\tDESY\t/pnfs/old/\t-\tdeletion suggested; whole folder, 2 files",
+      "unmatched\tCERN\t/eos/m/x\t-\tkeep: an uninterpreted address may name it",
+      "unmatched\tCERN\t/eos/old/a\t-\tkeep: an uninterpreted address may name it",
+      "unmatched\tCERN\t/eos/old/b\t-\tkeep: an uninterpreted address may name it",
+      "unmatched\tCERN\t/eos/set/x\t-\tkeep: an uninterpreted address may name it",
+      "unmatched\tDESY\t/pnfs/m/y\t-\tkeep: a lost copy has the same file name",
+      "unmatched\tDESY\t/pnfs/set/y\t-\tkeep: a catalog lists a folder above it",
+      "uninterpreted\tRAL\t{address}\tq\t"
+        + `after, line 5: its parameter "u" may change which file is meant`,
+    ]
+
+    expect run.stderr.starts_with(
+      "CERN: 2 lost, 0 damaged, 0 orphan, 4 unmatched, 0 uninterpreted, 0 in-transit; "
+        + "no deletions are suggested"
+    )
+    expect run.exit_code == 1
+  })
+}

@@ -1,6 +1,6 @@
 // How the lines of catalogs and listings are read, and which are refused.
 import server/scenarios { CommandResult, run_command, write_file }
-import ../grid
+import ../grid { at_cern }
 import ../main { all_clear, allowing_empty, arguments, refusal, row, run_with, with_tool }
 
 table OddChar | text: Str {
@@ -27,6 +27,19 @@ test "a byte-order mark, CR LF, empty lines and repeats change nothing" with sce
     write_file("before", "\u{feff}{row.replace("\n", "\r\n")}\r\n")
     write_file("cern", "\n/eos/a\r\n/eos//a\r\n")
     expect run_command(arguments) == all_clear
+  })
+}
+
+test "a byte-order mark, CR LF and empty lines don't hide damage" with scenarios {
+  (a, b) = (at_cern("a", ["20", "-"]), at_cern("b", ["5", "-"]))
+  with_tool(() => {
+    write_file("before", "\u{feff}{a}\r\n\r\n{b}\r\n")
+    write_file("after", "{a}\r\n\n{b}\n\n")
+    expect run_with("cern", "\u{feff}\r\n/eos/a\t20\t-\r\n/eos/b\t4\t-\r\n") == CommandResult {
+      exit_code: 1,
+      stdout: "damaged\tCERN\t/eos/b\tb\tno surviving copy; size 4, expected 5\n",
+      stderr: "CERN: 0 lost, 1 damaged, 0 orphan, 0 unmatched, 0 uninterpreted, 0 in-transit\n",
+    }
   })
 }
 
@@ -79,7 +92,8 @@ test "a listing has at most one byte-order mark, and a mark isn't a whole line" 
     expect run_with("after", "{row}\u{feff}")
       == refusal("after: line 2: it has no line ending, so the file may be cut short")
     expect run_with("cern", "\u{feff}\u{feff}/eos/a\n") == refusal("cern: line 1: {why}")
-    expect run_with("cern", "/eos/a\n\u{feff}/eos/b\n") == refusal("cern: line 2: {why}")
+    expect run_with("cern", each("", "\u{feff}") + "/eos/a\n\u{feff}/eos/b\n")
+      == refusal("cern: line 2: {why}")
   })
 }
 
@@ -90,6 +104,8 @@ test "a garbled catalog gives no report at all" with scenarios {
       == refusal("{name}: line 2: expected a name, a site and an address, with tabs between")
     expect run_with(name, row.trim_end())
       == refusal("{name}: line 1: it has no line ending, so the file may be cut short")
+    expect run_with(name, row + at_cern("b"))
+      == refusal("{name}: line 2: it has no line ending, so the file may be cut short")
     expect run_with(name, [0xff, '\n']) == refusal("{name}: line 1: it isn't UTF-8")
   })
 }
