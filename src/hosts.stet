@@ -3,18 +3,18 @@ import unicode
 import ./addresses
 import ./urls { Parts }
 
-pub type Hosts { by_site: Map<Text, List<Host>> = Map() }
+pub type Hosts { by_site: Map<Text, SiteHosts> = Map() }
 
 // A host has a second spelling if folding its case changes it, as from ß to ss.
-type Host { name: Text, spellings: List<Text> }
-  claim @spellings.has(@name)
+type SiteHosts { names: List<Text>, spellings: List<Text> }
+  claim every name in @names { @spellings.has(name) }
 
-fn Host.new(name: Text) -> Host {
-  claim result.name == name
+fn SiteHosts.new(names: [Text]) -> SiteHosts {
+  claim result.names == names
 
-  var spellings: List<Text> = [name]
-  spellings.push_unique(fold_case(name))
-  Host { name, spellings }
+  var spellings = Set.of(names)
+  spellings.extend(names.map(name => fold_case(name)))
+  SiteHosts { names: copy names, spellings: spellings.keys() }
 }
 
 pub fn Hosts.new() -> Hosts { Hosts {} }
@@ -29,17 +29,13 @@ pub fn Hosts.set(edit self, site: Text, names: [Text]) {
     @has(other, name) == if other == site { names.has(name) } else { (old self).has(other, name) }
   }
 
-  @by_site[site] = Set.of(names).keys().map(name => Host.new(name))
+  @by_site[site] = SiteHosts.new(names)
 }
 
 pub spec fn Hosts.has_site(self, site: Text) -> Bool { @by_site.has(site) }
 
 pub spec fn Hosts.has(self, site: Text, name: Text) -> Bool {
-  any host in @of(site) { host.name == name }
-}
-
-spec fn Hosts.of(self, site: Text) -> [Host] {
-  if @by_site.get(site) is some(hosts) { hosts } else { [] }
+  @by_site.get(site) is some(hosts) and hosts.names.has(name)
 }
 
 // Returns the sites where an uninterpreted address may have its file: the one that the catalog
@@ -52,10 +48,10 @@ pub fn Hosts.suspects(self, named_site: Str, address: Str, split: Parts?) -> Lis
 
   found = if split is some(parts) { addresses.host_of(parts) } else { "" }
   texts = spellings_of(address)
-  is_anywhere = not @by_site.has(named_site)
-    and not @by_site.any((_, hosts) => hosts.any(host => host.name == found))
+  is_anywhere =
+    not @by_site.has(named_site) and not @by_site.any((_, hosts) => hosts.include(found))
   var suspects = @by_site.filter_map((site, hosts) => {
-    if is_anywhere or hosts.any(host => host.name == found or host.is_in(texts)) {
+    if is_anywhere or hosts.include(found) or texts.any(text => hosts.are_mentioned_in(text)) {
       some(copy site)
     } else {
       none
@@ -66,8 +62,10 @@ pub fn Hosts.suspects(self, named_site: Str, address: Str, split: Parts?) -> Lis
   suspects
 }
 
-fn Host.is_in(self, texts: [List<u8>]) -> Bool {
-  texts.any(text => @spellings.any(spelling => mentions_host(text, spelling)))
+fn SiteHosts.include(self, host: Str) -> Bool { @names.any(name => name == host) }
+
+fn SiteHosts.are_mentioned_in(self, text: [u8]) -> Bool {
+  @spellings.any(spelling => mentions_host(text, spelling))
 }
 
 pub spec fn Hosts.is_suspect(
@@ -85,16 +83,15 @@ pub spec fn Hosts.is_suspect(
 
 // The address's text is searched too, so this holds of one that couldn't be split.
 pub spec fn Hosts.has_host_in(self, site: Text, address: Str, split: Parts?) -> Bool {
-  any host in @of(site) {
-    is_host(host.name, split) or any text in spellings_of(address) {
-      any spelling in host.spellings { mentions_host(text, spelling) }
-    }
-  }
+  @by_site.get(site) is some(hosts)
+    and ((any name in hosts.names { is_host(name, split) }) or any text in spellings_of(address) {
+      any spelling in hosts.spellings { mentions_host(text, spelling) }
+    })
 }
 
 spec fn Hosts.is_strange(self, named_site: Str, split: Parts?) -> Bool {
   not @by_site.has(named_site) and every _, hosts in @by_site {
-    every host in hosts { not is_host(host.name, split) }
+    every name in hosts.names { not is_host(name, split) }
   }
 }
 
