@@ -16,30 +16,31 @@
 13. Byte-order marks at the start of a catalog's rows never change my report.
 
 ## Other rules
-- A site's host is looked for anywhere in an uninterpreted address, by whole labels, in any case, as it's written or under any number of `%` escapes. If the rules know neither the site that its line names nor the host that Python finds, it counts against all sites.
-- In that search, case is folded outside ASCII too, so `ß` matches `ss`, and the Turkish `ı` and `İ` match `i`. A host's `xn--` form, or one whose accents are composed in another way, is another host.
-- An address with no known host counts only against the known site that its line names. So if that's the wrong site, and the address is a bare path or uses an alias, its file is suggested for deletion.
-- A suffix such as FTP's `;type=i` is part of a file's name.
-- Storage is taken to be a file system, so `a//b` is `a/b`, and all of one site's hosts lead to the same one.
-- A copy at a site with no listing, one that was registered too late to be listed, or one whose listing contradicts the later catalog, is "unchecked" and not surviving. A copy that's damaged, or that the later catalog has dropped, is neither.
-- A missing path that the two catalogs give to different files is in transit, and not lost. So a lost file that's renamed between them waits for the next run.
-- Lost and damaged copies are both losses, and are ranked together. Among losses with as many surviving copies, those with fewer unchecked copies come first, then those with no uninterpreted address in the later catalog, and then they go by name, site and path.
-- A loss says "no surviving copy" only if the later catalog has nothing else for the file that could be one. Otherwise it says "no copy seen". An uninterpreted address is never counted as a copy.
-- A copy whose address is interpreted in only one catalog is reported as in transit, beside the uninterpreted address.
-- Uninterpreted addresses are reported for all sites, listed or not. The other findings are only for listed sites.
-- A file below a cataloged path says `keep: a catalog lists a folder above it`, unless an uninterpreted address counts against its site. Whole names are compared, so `/eos/dx` isn't below `/eos/d`. All `unmatched` lines go together, by site and then path.
-- Several `--listing` options for one site are merged.
-- Pooled values that disagree are refused even at a site with no listing. The refusal names the storage path, and the file and line where the disagreement showed. An uninterpreted row's values have to be well formed, but are never pooled or compared.
-- A copy whose catalogs disagree on one value is changing, and not damaged, even if the listing contradicts the other value and both catalogs give it.
-- Like `lost`, the counts `damaged` and `not compared` count a stored file once for each logical file that has it. A changing copy may also be counted as not compared.
-- Known orphan bytes leave out `unmatched` files. The total is printed even if it's 0, so long as an orphan has a size.
-- A grouped folder's known sizes count toward the known orphan bytes, even if its line gives no size.
-- Only a site's own rules keep its folders from being grouped, and only by their `folder`, not their `prefix`.
-- The refusal of an empty input names the site, the file and `--allow-empty`. If several fall short, it names one.
-- A listing is refused if it has a path outside its site's folders, or a folder, which is known by a final slash, by a listed file below it, or, if no catalog lists the path itself, by a cataloged file below it. So is one with a path that has a control character, a `.` or `..`, or a final blank.
-- A catalog or a listing is refused if it isn't UTF-8, or if its last line has no line ending, since it may have been cut short. That holds even if the line is only a byte-order mark. CR LF is accepted, and so are one mark at the start of a listing, and empty lines in a catalog. There are no comments or headers.
-- A listing is refused if it has an empty line after a path, or if only some of its paths end in CR LF, since a stored name may end in an LF or a CR. Two cases can't be noticed: every name ends in a CR, or a folder's name ends in an LF and has a whole storage path below it. README.md's `find` command leaves both out.
-- A file's first line that isn't empty settles whether it has sizes and checksums. So a listing of bare paths is misread if every name in it ends in a tab, a size, a tab and a checksum. README.md's `find` command leaves those out too.
-- `--before` and `--after` can't be the same file, and no two inputs can be the same pipe.
+### Addresses and rules
+- A site's host is looked for in an uninterpreted address by whole labels, and under any number of `%` escapes. Its case is folded widely, so `ß` matches `ss`, and the Turkish `ı` and `İ` match `i`. Its `xn--` form, or one whose accents are composed in another way, is another host.
+- An uninterpreted address counts against all sites if the rules know neither the site that its line names nor the host that Python finds.
 - The rules are refused if a site has one prefix twice, or if two sites on one host have overlapping folders or prefixes. Once two sites share a host, all of their folders are compared, even those in rules for their other hosts.
+
+### Catalogs and listings
+- `--before` and `--after` can't be the same file, and no two inputs can be the same pipe.
+- A catalog or a listing is refused if it isn't UTF-8, or if its last line has no line ending, since it may have been cut short. That holds even if the line is only a byte-order mark. CR LF is accepted, and so are one mark at the start of a listing, and empty lines in a catalog. There are no comments or headers.
+- In a listed path, `a//b` is `a/b`. A listing is refused if a path has a `.` or `..`, is outside its site's folders, or is a folder. A folder is known by a final slash, by a listed file below it, or, if no catalog lists the path itself, by a cataloged file below it.
+- A listing is refused if it has an empty line after a path, or if only some of its paths end in CR LF, since a stored name may end in an LF or a CR.
+- A file's first line that isn't empty settles whether it has sizes and checksums, and for a listing, how its lines end. So a listing is misread if every name ends in a CR, or in a tab, a size, a tab and a checksum. It's also misread if a folder's name ends in an LF and has a whole storage path below it. README.md's longer `find` command leaves all of those out.
+- Pooled values that disagree are refused even at a site with no listing. The refusal names the storage path, and the file and line where the disagreement showed. An uninterpreted row's values have to be well formed, but are never pooled or compared.
+- The refusal of an empty input names the site, the file and `--allow-empty`. If several fall short, it names one.
+
+### The report
+- Uninterpreted addresses are reported for all sites, listed or not. The other findings are only for listed sites.
+- A copy at a site with no listing, or one that was registered too late to be listed, is "unchecked". A leaving copy isn't, and an uninterpreted address is never counted as a copy.
+- Among losses with as many surviving copies, those with fewer unchecked copies come first, then those with no uninterpreted address in the later catalog, and then they go by name, site and path.
+- A missing path that the two catalogs give to different files is in transit, and not lost. So a lost file that's renamed between them waits for the next run.
+- A copy whose address is interpreted in only one catalog is reported as in transit, beside the uninterpreted address.
+- Paths are compared by whole names, so `/eos/dx` isn't below `/eos/d`.
+- All `unmatched` lines go together, by site and then path. A file that's kept for a cataloged path above it says `keep: a catalog lists a folder above it`.
+- Only a site's own rules keep its folders from being grouped, and only by their `folder`, not their `prefix`.
 - Control characters in a name, a site or an address are printed as U+FFFD.
+
+### The summary
+- The counts `lost`, `damaged` and `not compared` count a stored file once for each logical file that has it. A changing copy may also be counted as not compared.
+- Known orphan bytes leave out `unmatched` files. They include a grouped folder's known sizes, even if its line gives no size.
