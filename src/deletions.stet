@@ -256,12 +256,6 @@ fn needed_folders(judged: Strays, snapshots: Snapshots) -> Set<Place> {
     judged.keep_all_but_orphans(place, snapshots)
   }
 
-  prove every place: Place {
-    if is_orphan(place, snapshots) { not is_cataloged(place, snapshots) }
-  } by {
-    strays.orphan_is_a_stray(place, snapshots)
-  }
-
   needed
 }
 

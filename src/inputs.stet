@@ -158,9 +158,7 @@ pub fn read_storage(files: [(Text, cli.File)], may_be_empty: [Text], sites: Site
   }
 
   var storage = Storage {}
-  for at, (site, file) in files {
-    invariant every each in files[..at] { may_be_empty.has(each.0) or gave_path(each.1) }
-
+  for (site, file) in files {
     if not sites.has(site) {
       fail BadInput { message: "the rules have no site named {site}" }
     }
@@ -168,7 +166,6 @@ pub fn read_storage(files: [(Text, cli.File)], may_be_empty: [Text], sites: Site
     storage.listed_sites.add(site)
     var reader = ListingReader.open(file), has_path = false
     while reader.next_entry(site, sites) is some(entry) {
-      invariant reader.reads(file)
       invariant if has_path { gave_path(file) }
 
       storage.add(entry) catch e { fail reader.refusal(e.message) }

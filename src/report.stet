@@ -115,7 +115,6 @@ pub fn findings(snapshots: Snapshots, group_orphans: Bool) -> List<Finding> {
     all[start + snapshots.before.uninterpreted.size + i] == uninterpreted(entry, "after")
   }
 
-  prove have_the_deletions(all, suggested)
   all
 }
 

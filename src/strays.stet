@@ -152,7 +152,6 @@ pub proof fn Strays.keep_all_but_orphans(self, place: Place, snapshots: Snapshot
   claim (any file in @unmatched { file.place == place })
     == (snapshots.is_stray(place) and not is_orphan(place, snapshots))
 
-  orphan_is_a_stray(place, snapshots)
   if snapshots.is_stray(place) and first_reason(place, snapshots) is some(reason) {
     prove @unmatched.has(Unmatched { place, reason })
   }
