@@ -101,6 +101,7 @@ spec fn can_group(folder: Place, snapshots: Snapshots) -> Bool {
   }) and not is_needed(folder, snapshots)
 }
 
+// The rules name this folder, or something below it has to stay.
 spec fn is_needed(folder: Place, snapshots: Snapshots) -> Bool {
   snapshots.rule_folders.has(folder)
     or (any named in snapshots.rule_folders { named.is_below(folder) })

@@ -11,6 +11,9 @@ type SiteHosts { names: List<Text>, spellings: List<Text> }
 
 fn SiteHosts.new(names: [Text]) -> SiteHosts {
   claim result.names == names
+  claim every spelling in result.spellings {
+    names.has(spelling) or any name in names { spelling == fold_case(name) }
+  }
 
   var spellings = Set.of(names)
   spellings.extend(names.map(name => fold_case(name)))

@@ -139,6 +139,7 @@ pub spec fn has_cataloged_above(place: Place, snapshots: Snapshots) -> Bool {
   }
 }
 
+// The two statements of the rule agree, so a reason can't be added to just one of them.
 pub proof fn orphan_is_a_stray(place: Place, snapshots: Snapshots) {
   claim is_orphan(place, snapshots)
     == (snapshots.is_stray(place) and first_reason(place, snapshots) is none)
